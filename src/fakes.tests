@@ -1,0 +1,24 @@
+// A bench that runs no programs, for the tests of the racing rules.
+import ./space { Candidate, Choice }
+import ./trial { Bench, Outcome }
+
+pub fn named(name: Str) -> Candidate { Candidate { choices: [Choice { name: "id", value: name }] } }
+
+pub fn name_of(candidate: Candidate) -> Text { candidate.choices[0].value }
+
+// `outcomes` has what each trial would come to with no time limit. A key is a candidate's name, as
+// in "a", or a name and a scene, as in "a cave", which takes precedence.
+pub type FakeBench { pub outcomes: Map<Text, Outcome>, pub trials: List<Text> = [] }
+
+pub fn bench(outcomes: List<(Text, Outcome)>) -> FakeBench {
+  FakeBench { outcomes: Map.of_pairs(outcomes) }
+}
+
+pub FakeBench is Bench {
+  fn run(edit self, candidate: Candidate, scene: Str, limit: Duration) -> Bench.run {
+    name = name_of(candidate)
+    @trials.push("{name} {scene}")
+    outcome = @outcomes.get("{name} {scene}") else @outcomes.get(name) else panic("no outcome")
+    if outcome is :finished(time) and time > limit { :ok(:cut_off) } else { :ok(outcome) }
+  }
+}

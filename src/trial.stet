@@ -1,0 +1,56 @@
+// A trial is one run of the command, with one candidate's settings, on one scene.
+import ./space { Candidate }
+
+// What came of one trial, or of a candidate's trials on several scenes.
+pub type Outcome =
+  | finished(Duration)  // It ran to its end, under the memory ceiling, and passed the output check.
+  | cut_off  // It used all the time that it had. There's no number here to mistake for a timing.
+  | rejected(scene: Text, fault: Fault)
+
+pub type Fault = over_memory(bytes: Int) | wrong_output(Text) | failed(Text)
+
+// Runs trials. `:broken` means that the tuner itself can't go on, which is no candidate's fault.
+pub port Bench {
+  run(candidate: Candidate, scene: Str, limit: Duration) within forever
+    -> ok(Outcome) | broken(Text)
+    guarded claim if result is :ok(:finished(time)) { 0s <= time <= limit }
+}
+
+// Ends the whole race, with no change recommended.
+pub data Abort { reason: Text }
+
+// A trial that was cut off has used at least its limit.
+spec fn micros_used() -> Int {
+  Bench.run.calls.sum(call => {
+    if call.result is some(:ok(:finished(time))) { time.micros() } else { call.args.limit.micros() }
+  })
+}
+
+// Runs a candidate on each scene in turn, for as long as its total stays within `allowance`.
+pub fn time_scenes(candidate: Candidate, scenes: [Text], allowance: Duration) -> Outcome {
+  claim before Bench.run(tried, _, _) { tried == candidate }
+
+  // A timing is the sum of one finished trial on each scene.
+  claim if succeeds and result is :finished(total) {
+    Bench.run.calls.map(call => call.args.scene) == scenes
+      and every Bench.run returned answer { answer is :ok(:finished(_)) }
+      and total.micros() == micros_used()
+  }
+
+  // Nobody is cut off with time left, or rejected without a fault.
+  claim if succeeds and result is :cut_off { micros_used() >= allowance.micros() }
+  claim if succeeds and result is :rejected(_, _) { Bench.run returned :ok(:rejected(_, _)) }
+
+  var used = 0s
+  for scene in scenes {
+    if used >= allowance { return :cut_off }
+    match Bench.run(candidate, scene, allowance - used) {
+      :ok(:finished(time)) => used += time
+      :ok(unfinished) => return unfinished
+      :broken(reason) => fail Abort { reason }
+      :canceled | :timed_out | :malformed => fail Abort { reason: "interrupted" }
+    }
+  }
+
+  :finished(used)
+}
