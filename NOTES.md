@@ -2,7 +2,7 @@
 
 ## Open questions
 - **What if the current settings themselves go over the memory ceiling, or fail?** Then there's nothing to compare with. The tuner stops with an error and recommends no change. It could instead look for any settings that fit, but the spec only lets a final comparison replace the current ones.
-- **How clearly must the winner beat the current settings?** The spec doesn't say. It has to be faster by more than a margin, 2% unless the user gives another, both in total and in most of the final's passes.
+- **How clearly must the winner beat the current settings?** The spec doesn't say. It has to be faster by more than a margin, 2% unless the user gives another, in every pass of the final. So on a noisy machine a small real gain may be turned down.
 - **When can a candidate "clearly" not win, if too few others have finished to tell?** Once it has used three times as long as the current settings, unless the user gives another factor. Without this, a first candidate that hangs would never be ended.
 
 ## Rules that must always hold

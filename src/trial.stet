@@ -35,6 +35,7 @@ pub fn time_scenes(candidate: Candidate, scenes: [Text], allowance: Duration) ->
     Bench.run.calls.map(call => call.args.scene) == scenes
       and every Bench.run returned answer { answer is :ok(:finished(_)) }
       and total.micros() == micros_used()
+      and total >= 0s
   }
 
   // Nobody is cut off with time left, or rejected without a fault.

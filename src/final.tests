@@ -1,0 +1,43 @@
+import ./fakes { bench, named }
+import ./trial { Bench, Fault }
+
+with Bench = bench([("old", :finished(100s)), ("new", :finished(90s))])
+
+fn verdict(margin: Percent = 2) -> Verdict {
+  run(named("old"), named("new"), ["cave"], 300s, Terms { passes: 3, margin })
+}
+
+test "a challenger that wins every pass is recommended, and the sides take turns to go first" {
+  pass = Pass { current: 100s, challenger: 90s }
+  expect verdict() == :switch(named("new"), [pass, pass, pass])
+  expect Bench.trials == ["new cave", "old cave", "old cave", "new cave", "new cave", "old cave"]
+}
+
+test "saving exactly the margin isn't enough" {
+  expect verdict(margin: 10) == :keep(:not_faster)
+  expect verdict(margin: 9) is :switch(_, _)
+}
+
+test "a tie keeps the current settings, even with no margin" {
+  time = each(0s, 100s)
+  Bench.outcomes["old"] = :finished(time)
+  Bench.outcomes["new"] = :finished(time)
+  expect verdict(margin: 0) == :keep(:not_faster)
+}
+
+test "one disturbed timing of the current settings doesn't unseat them" {
+  for time in [100s, 900s, 100s, 100s] { Bench.run.answer_next(:ok(:finished(time))) }
+  expect verdict() == :keep(:not_faster)
+  expect Bench.run.calls.size == 4
+}
+
+test "a challenger that's rejected or cut off in the last pass loses" {
+  for time in [90s, 100s, 100s, 90s] { Bench.run.answer_next(:ok(:finished(time))) }
+  Bench.run.answer_next(each(:ok(:cut_off), :ok(:rejected("cave", :wrong_output("differs")))))
+  expect verdict() == :keep(:unfinished)
+}
+
+test "a challenger doesn't win because the current settings crashed" {
+  Bench.outcomes["old"] = :rejected("cave", :failed("crashed"))
+  expect verdict() fails Abort { reason: "the current settings were rejected on cave: crashed" }
+}
