@@ -8,7 +8,7 @@ pub fn name_of(candidate: Candidate) -> Text { candidate.choices[0].value }
 
 // `outcomes` has what each trial would come to with no time limit. A key is a candidate's name, as
 // in "a", or a name and a scene, as in "a cave", which takes precedence.
-pub type FakeBench { pub outcomes: Map<Text, Outcome>, pub trials: List<Text> = [] }
+pub shared type FakeBench { pub outcomes: Map<Text, Outcome>, pub trials: List<Text> = [] }
 
 pub fn bench(outcomes: List<(Text, Outcome)>) -> FakeBench {
   FakeBench { outcomes: Map.of_pairs(outcomes) }
