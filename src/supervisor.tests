@@ -1,0 +1,40 @@
+import exec { FakeExec, FakeStreams, Script, Scripts }
+import sim
+import system { FakeDisk }
+
+with Exec, Scripts = FakeExec.new(),
+  Net = FakeStreams.new(),
+  Fs, Disk, FileInfo, FileControl = FakeDisk.new()
+
+fn render(time_limit: Duration) -> Job {
+  Job { words: ["render"], output: "output", errors: "errors", time_limit }
+}
+
+test "a command that succeeds is timed" {
+  sim.set_max_delay(0ms)
+  Exec.register("render", Script { steps: [:sleep(1234ms)] })
+  expect run(render(each(2s, forever))) == :succeeded(1234ms)
+  expect Exec.signals == []
+}
+
+test "a command that runs out of time is stopped, even if it ignores SIGTERM" {
+  sim.set_max_delay(0ms)
+  Exec.register("render", Script { steps: [:sleep(1h)], ignores_signals: true })
+  started = Clock.monotonic()
+  expect run(render(5s)) == :out_of_time
+  expect Clock.monotonic() - started == 6s
+  expect Exec.signals.has(:term) and Exec.signals.has(:kill)
+}
+
+test "a command that fails or can't start has no timing" {
+  Exec.register("render", Script { code: 3 })
+  expect run(render(5s)) == :failed("exit code 3")
+  Exec.register("render", Script { runnable: false })
+  expect run(render(5s)) == :failed("render isn't a program")
+}
+
+test "an interruption stops the command, and isn't taken for a cutoff" {
+  Exec.register("render", Script { steps: [:sleep(1h)] })
+  expect tasks.limit_waits(1s, () => run(render(5s))) fails Interrupted {}
+  expect Exec.signals.has(:term)
+}
