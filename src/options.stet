@@ -1,0 +1,99 @@
+// The command line, and how it becomes a plan for the race.
+import cli
+import ./final { Count, Percent }
+import ./race { Plan }
+import ./space { Knob }
+import ./template
+
+// Races settings for a command: racetune [options] SCENE... -- COMMAND...
+// In COMMAND, {NAME} is a setting, {scene} is the scene, and {out} is an empty folder for its
+// output.
+pub data Options {
+  current: List<(Text, Text)>,       // a setting's current value
+  alternatives: List<(Text, Text)>,  // other values for it, with commas between
+  candidates: Count = 16,            // how many combinations to sample
+  seed: Int = 1,                     // which sample to draw
+  first_scenes: Count = 2,           // how many scenes the first round has
+  slowdown: Count = 3,               // give up on a candidate at N times the current settings' time
+  passes: Count = 3,                 // how many times the final compares the two
+  margin: Percent = 2,               // the winner has to save more than this in every pass
+  operands: List<Operand>,
+}
+
+pub type Operand =
+  | word(Text)  // a test input for the command
+  | separator
+
+pub Options is cli.Cli {
+  current as "--current NAME=VALUE"
+  alternatives as "--try NAME=VALUES"
+  margin as "--margin PERCENT"
+}
+
+pub Operand is cli.Cli { word as "SCENE", separator as "--" }
+
+pub data Misuse { message: Text }
+
+// The command's words, with their placeholders.
+pub fn Options.command(self) -> List<Text> { words_of(@operands[@scene_count()..]) }
+
+fn Options.scene_count(self) -> Size { @operands.find(:separator) else @operands.size }
+
+fn words_of(operands: [Operand]) -> List<Text> {
+  operands.filter_map(operand => if operand is :word(word) { copy word } else { none })
+}
+
+fn demand(condition: Bool, message: Str) {
+  if not condition { fail Misuse { message } }
+}
+
+// A value that never reached the command would have the race measure nothing but noise.
+fn Options.demand_mention(self, name: Str) {
+  demand(
+    template.mentions(@command(), name),
+    "the command doesn't use {template.placeholder(name)}",
+  )
+}
+
+pub fn Options.plan(self) -> Plan {
+  scenes = words_of(@operands[..@scene_count()])
+  demand(not scenes.is_empty() and not @command().is_empty(), "expected SCENE... -- COMMAND...")
+  @demand_mention("scene")
+
+  knobs = @knobs()
+  candidates = space.sample(knobs, @candidates, @seed)
+  demand(not candidates.is_empty(), "give --try at least one value that isn't the current one")
+  Plan {
+    current: space.current(knobs),
+    candidates,
+    scenes,
+    first_scenes: @first_scenes,
+    slowdown: @slowdown,
+    terms: final.Terms { passes: @passes, margin: @margin },
+  }
+}
+
+fn Options.knobs(self) -> List<Knob> {
+  var others = Map<Text, List<Text>>()
+  for (name, _) in @current {
+    demand(is_setting_name(name), "\"{name}\" can't be the name of a setting")
+    demand(not others.has(name), "{name} has two current values")
+    @demand_mention(name)
+    others[name] = []
+  }
+
+  for (name, values) in @alternatives {
+    edit listed = others.get(name) else fail Misuse { message: "{name} needs a --current value" }
+    for value in values.split(',') {
+      demand(not value.is_empty(), "--try {name} has an empty value")
+      listed.push(value)
+    }
+  }
+
+  @current.map(((name, value)) => Knob(name, value, others[name]))
+}
+
+fn is_setting_name(name: Str) -> Bool {
+  name is not "" | "scene" | "out"
+    and name.bytes.all(c => c.is_letter() or c.is_digit() or c is '_' | '-')
+}
