@@ -19,6 +19,17 @@ pub table Reason | message: Str {
   not_faster     | "the challenger didn't beat them by the margin in every pass"
 }
 
+pub fn Verdict.summary(self) -> Text {
+  match self {
+    :keep(reason) => "Keep the current settings: {reason.message}."
+    :switch(winner, passes) => {
+      before = passes.sum(pass => pass.current.float_seconds())
+      after = passes.sum(pass => pass.challenger.float_seconds())
+      "Switch to {winner}: {(100.0 * (1.0 - after / before)).to_fixed(1)}% less time in the final."
+    }
+  }
+}
+
 fn Pass.is_won(self, margin: Percent) -> Bool {
   i128(@challenger.micros()) * 100 < i128(@current.micros()) * (100 - margin)
 }

@@ -4,8 +4,8 @@ import tasks
 
 pub type Ending = succeeded(Duration) | out_of_time | failed(Text)
 
-// `output` and `errors` are the files that get the command's standard streams.
-pub data Job { words: List<Text>, output: Path, errors: Path, time_limit: Duration = forever }
+// `log` gets the command's standard error, and its standard output too if there's no `output` file.
+pub data Job { words: List<Text>, output: Path?, log: Path, time_limit: Duration = forever }
 
 pub data Interrupted {}
 
@@ -15,8 +15,8 @@ const grace = 1s
 pub fn run(job: Job) -> Ending {
   // In a tree, even the processes that detach themselves are tracked, and end with the command.
   options = exec.Start {
-    output: :file(job.output, :truncate),
-    error: :file(job.errors, :truncate),
+    output: :file(job.output else job.log, :truncate),
+    error: if job.output is none { :same_as_output } else { :file(job.log, :truncate) },
     group: :tree(grace),
   }
 

@@ -7,7 +7,7 @@ with Exec, Scripts = FakeExec.new(),
   Fs, Disk, FileInfo, FileControl = FakeDisk.new()
 
 fn render(time_limit: Duration) -> Job {
-  Job { words: ["render"], output: "output", errors: "errors", time_limit }
+  Job { words: ["render"], output: "output", log: "log", time_limit }
 }
 
 test "a command that succeeds is timed" {
