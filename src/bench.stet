@@ -5,9 +5,10 @@ import ./outputs
 import ./space { Candidate }
 import ./supervisor
 import ./template
-import ./trial { Abort, Bench, Outcome }
+import ./trial { Bench, Outcome }
 
-pub data Setup { command: List<Text> }
+// `check` is a shell line that takes the place of comparing outputs byte for byte.
+pub data Setup { command: List<Text>, check: Text? }
 
 // The first trial on a scene makes that scene's reference output, so it has to be of the current
 // settings. `folder` is a temporary one, which holds the references and the latest trial's files.
@@ -22,7 +23,6 @@ pub CommandBench is Bench {
     outcome = @run_trial(candidate, scene, limit) catch e {
       return match e {
         supervisor.Interrupted(_) => :canceled
-        Abort(abort) => :broken(abort.reason)
         io.Error(cause) => :broken("{cause}")
       }
     }
@@ -36,6 +36,11 @@ fn CommandBench.out(self) -> Path { "{@folder}/out" }
 fn CommandBench.log(self) -> Path { "{@folder}/log" }
 
 fn CommandBench.run_trial(edit self, candidate: Candidate, scene: Str, limit: Duration) -> Outcome {
+  // A trial only finishes if the command succeeded in that time, and its output passed the check.
+  claim if succeeds and result is :finished(elapsed) {
+    supervisor.run returned :succeeded(elapsed) and CommandBench.output_problem returned none
+  }
+
   io.remove_tree(@out(), durable: false)
   io.make_folders(@out(), durable: false)
   time = match supervisor.run(@job(candidate, scene, limit)) {
@@ -44,12 +49,8 @@ fn CommandBench.run_trial(edit self, candidate: Candidate, scene: Str, limit: Du
     :failed(detail) => return :rejected(scene, :failed(@with_last_message(detail)))
   }
 
-  reference = @references.get(scene) else {
-    @keep_as_reference(scene)
-    return :finished(time)
-  }
-
-  if @output_problem(reference) is some(problem) { return :rejected(scene, :wrong_output(problem)) }
+  if @output_problem(scene) is some(problem) { return :rejected(scene, :wrong_output(problem)) }
+  if not @references.has(scene) { @keep_as_reference(scene) }
   :finished(time)
 }
 
@@ -66,18 +67,34 @@ fn CommandBench.job(self, candidate: Candidate, scene: Str, limit: Duration) -> 
 }
 
 fn CommandBench.keep_as_reference(edit self, scene: Str) {
-  if outputs.is_empty(@out()) {
-    fail Abort { reason: "the current settings made no output to check for {scene}" }
-  }
-
   reference: Path = "{@folder}/reference-{@references.size}"
   io.rename(@out(), reference, durable: false)
   @references[scene] = reference
 }
 
-fn CommandBench.output_problem(self, reference: Path) -> Text? {
+fn CommandBench.output_problem(self, scene: Str) -> Text? {
   if not io.exists(@out()) { return "the output folder is gone" }
-  outputs.difference(reference, @out())
+  reference = @references.get(scene)
+
+  // A scene's first output is its own reference, and the user's check may still find fault with it.
+  if @setup.check is some(line) { return @run_check(line, scene, reference else @out()) }
+  if reference is some(expected) { return outputs.difference(expected, @out()) }
+  if outputs.is_empty(@out()) { "there's no output to compare" } else { none }
+}
+
+fn CommandBench.run_check(self, line: Str, scene: Str, reference: Path) -> Text? {
+  variables: List<exec.Variable> = [
+    exec.Variable { name: "OUT", value: exec.path_argument(@out()) },
+    exec.Variable { name: "REFERENCE", value: exec.path_argument(reference) },
+    exec.Variable { name: "SCENE", value: scene },
+  ]
+
+  job = supervisor.Job { words: ["sh", "-c", line], output: none, log: @log(), variables }
+  match supervisor.run(job) {
+    :succeeded(_) => none
+    :failed(detail) => @with_last_message(detail)
+    :out_of_time => panic("a check has no limits")
+  }
 }
 
 // A command that fails usually says why in the last line that it prints.

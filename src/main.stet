@@ -50,7 +50,7 @@ fn main() -> u8 {
     return 2
   }
 
-  setup = Setup { command: given.command() }
+  setup = Setup { command: given.command(), check: given.check }
 
   // A signal cancels the race, which then stops its trial and removes its files.
   (exit_code, received) = sockets.until_signal([:int, :term, :hup], 30s, () => tune(plan, setup))

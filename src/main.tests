@@ -65,7 +65,7 @@ test "a command with no output is refused, since any settings would match it" {
     renders("1", 10s, "")
     ran = run_command(arguments)
     expect ran.exit_code == 1 and ran.stdout == ""
-    expect ran.stderr.contains("the current settings made no output to check for cave")
+    expect ran.stderr.contains("rejected on cave: failed the output check: there's no output")
   })
 }
 

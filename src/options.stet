@@ -9,14 +9,15 @@ import ./template
 // In COMMAND, {NAME} is a setting, {scene} is the scene, and {out} is an empty folder for its
 // output.
 pub data Options {
-  current: List<(Text, Text)>,       // a setting's current value
+  current: List<(Text, Text)>,  // a setting's current value
   alternatives: List<(Text, Text)>,  // other values for it, with commas between
-  candidates: Count = 16,            // how many combinations to sample
-  seed: Int = 1,                     // which sample to draw
-  first_scenes: Count = 2,           // how many scenes the first round has
-  slowdown: Count = 3,               // give up on a candidate at N times the current settings' time
-  passes: Count = 3,                 // how many times the final compares the two
-  margin: Percent = 2,               // the winner has to save more than this in every pass
+  check: Text?,  // a shell line that passes or fails $OUT, given $REFERENCE and $SCENE
+  candidates: Count = 16,  // how many combinations to sample
+  seed: Int = 1,  // which sample to draw
+  first_scenes: Count = 2,  // how many scenes the first round has
+  slowdown: Count = 3,  // give up on a candidate at N times the current settings' time
+  passes: Count = 3,  // how many times the final compares the two
+  margin: Percent = 2,  // the winner has to save more than this in every pass
   operands: List<Operand>,
 }
 
@@ -27,6 +28,7 @@ pub type Operand =
 pub Options is cli.Cli {
   current as "--current NAME=VALUE"
   alternatives as "--try NAME=VALUES"
+  check as "--check LINE"
   margin as "--margin PERCENT"
 }
 
@@ -59,6 +61,9 @@ pub fn Options.plan(self) -> Plan {
   scenes = words_of(@operands[..@scene_count()])
   demand(not scenes.is_empty() and not @command().is_empty(), "expected SCENE... -- COMMAND...")
   @demand_mention("scene")
+  if @check is some(line) {
+    demand(not line.is_blank(), "an empty --check would pass any output")
+  }
 
   knobs = @knobs()
   candidates = space.sample(knobs, @candidates, @seed)

@@ -37,3 +37,8 @@ test "mistakes in the settings are refused" {
   expect complaint(each("", "--current t=4 --try t=4") + end)
     == "give --try at least one value that isn't the current one"
 }
+
+test "an empty check is refused" {
+  expect complaint(`--check= --current t=4 --try t=2 a -- render {t} {scene}`)
+    == "an empty --check would pass any output"
+}

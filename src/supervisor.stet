@@ -5,7 +5,13 @@ import tasks
 pub type Ending = succeeded(Duration) | out_of_time | failed(Text)
 
 // `log` gets the command's standard error, and its standard output too if there's no `output` file.
-pub data Job { words: List<Text>, output: Path?, log: Path, time_limit: Duration = forever }
+pub data Job {
+  words: List<Text>,
+  output: Path?,
+  log: Path,
+  variables: List<exec.Variable> = [],
+  time_limit: Duration = forever,
+}
 
 pub data Interrupted {}
 
@@ -17,6 +23,7 @@ pub fn run(job: Job) -> Ending {
   options = exec.Start {
     output: :file(job.output else job.log, :truncate),
     error: if job.output is none { :same_as_output } else { :file(job.log, :truncate) },
+    env: job.variables,
     group: :tree(grace),
   }
 
