@@ -8,7 +8,7 @@ import ./template
 import ./trial { Bench, Outcome }
 
 // `check` is a shell line that takes the place of comparing outputs byte for byte.
-pub data Setup { command: List<Text>, check: Text? }
+pub data Setup { command: List<Text>, check: Text?, memory_ceiling: Int? }
 
 // The first trial on a scene makes that scene's reference output, so it has to be of the current
 // settings. `folder` is a temporary one, which holds the references and the latest trial's files.
@@ -46,6 +46,7 @@ fn CommandBench.run_trial(edit self, candidate: Candidate, scene: Str, limit: Du
   time = match supervisor.run(@job(candidate, scene, limit)) {
     :succeeded(elapsed) => elapsed
     :out_of_time => return :cut_off
+    :over_memory(bytes) => return :rejected(scene, :over_memory(bytes))
     :failed(detail) => return :rejected(scene, :failed(@with_last_message(detail)))
   }
 
@@ -63,6 +64,7 @@ fn CommandBench.job(self, candidate: Candidate, scene: Str, limit: Duration) -> 
     output: if template.mentions(@setup.command, "out") { none } else { "{@out()}/stdout" },
     log: @log(),
     time_limit: limit,
+    memory_ceiling: @setup.memory_ceiling,
   }
 }
 
@@ -93,7 +95,7 @@ fn CommandBench.run_check(self, line: Str, scene: Str, reference: Path) -> Text?
   match supervisor.run(job) {
     :succeeded(_) => none
     :failed(detail) => @with_last_message(detail)
-    :out_of_time => panic("a check has no limits")
+    :out_of_time | :over_memory(_) => panic("a check has no limits")
   }
 }
 

@@ -45,12 +45,10 @@ fn tune(plan: Plan, setup: Setup) -> u8 {
 
 fn main() -> u8 {
   given = cli.read<Options>("racetune") catch e { return cli.report(e) }
-  plan = given.plan() catch misuse {
+  (plan, setup) = (given.plan(), given.setup()) catch misuse {
     progress.say("racetune: {misuse.message}")
     return 2
   }
-
-  setup = Setup { command: given.command(), check: given.check }
 
   // A signal cancels the race, which then stops its trial and removes its files.
   (exit_code, received) = sockets.until_signal([:int, :term, :hup], 30s, () => tune(plan, setup))

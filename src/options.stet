@@ -1,5 +1,7 @@
 // The command line, and how it becomes a plan for the race.
 import cli
+import settings
+import ./bench { Setup }
 import ./final { Count, Percent }
 import ./race { Plan }
 import ./space { Knob }
@@ -11,6 +13,7 @@ import ./template
 pub data Options {
   current: List<(Text, Text)>,  // a setting's current value
   alternatives: List<(Text, Text)>,  // other values for it, with commas between
+  memory: Text?,  // the ceiling on a trial's resident memory, such as 512M or 8G
   check: Text?,  // a shell line that passes or fails $OUT, given $REFERENCE and $SCENE
   candidates: Count = 16,  // how many combinations to sample
   seed: Int = 1,  // which sample to draw
@@ -28,6 +31,7 @@ pub type Operand =
 pub Options is cli.Cli {
   current as "--current NAME=VALUE"
   alternatives as "--try NAME=VALUES"
+  memory as "--memory SIZE"
   check as "--check LINE"
   margin as "--margin PERCENT"
 }
@@ -37,7 +41,7 @@ pub Operand is cli.Cli { word as "SCENE", separator as "--" }
 pub data Misuse { message: Text }
 
 // The command's words, with their placeholders.
-pub fn Options.command(self) -> List<Text> { words_of(@operands[@scene_count()..]) }
+fn Options.command(self) -> List<Text> { words_of(@operands[@scene_count()..]) }
 
 fn Options.scene_count(self) -> Size { @operands.find(:separator) else @operands.size }
 
@@ -57,13 +61,24 @@ fn Options.demand_mention(self, name: Str) {
   )
 }
 
+pub fn Options.setup(self) -> Setup {
+  if @check is some(line) {
+    demand(not line.is_blank(), "an empty --check would pass any output")
+  }
+
+  memory_ceiling = if @memory is some(size) { some(parse_ceiling(size)) } else { none }
+  Setup { command: @command(), check: @check, memory_ceiling }
+}
+
+fn parse_ceiling(size: Str) -> Int {
+  if settings.SizeBase.binary.parse_size(size) is some(bytes) and bytes > 0 { return bytes }
+  fail Misuse { message: "--memory has to be a size, such as 512M or 8G" }
+}
+
 pub fn Options.plan(self) -> Plan {
   scenes = words_of(@operands[..@scene_count()])
   demand(not scenes.is_empty() and not @command().is_empty(), "expected SCENE... -- COMMAND...")
   @demand_mention("scene")
-  if @check is some(line) {
-    demand(not line.is_blank(), "an empty --check would pass any output")
-  }
 
   knobs = @knobs()
   candidates = space.sample(knobs, @candidates, @seed)

@@ -1,7 +1,8 @@
 fn parse(line: Str) -> Options { cli.parse<Options>("racetune", line.words().list()) }
 
 fn complaint(line: Str) -> Text {
-  _ = parse(line).plan() catch Misuse(misuse) { return misuse.message }
+  options = parse(line)
+  _ = (options.plan(), options.setup()) catch Misuse(misuse) { return misuse.message }
   "accepted"
 }
 
@@ -41,4 +42,11 @@ test "mistakes in the settings are refused" {
 test "an empty check is refused" {
   expect complaint(`--check= --current t=4 --try t=2 a -- render {t} {scene}`)
     == "an empty --check would pass any output"
+}
+
+test "the memory ceiling is a size in powers of 1,024" {
+  end = ` --current t=4 --try t=2 a -- render {t} {scene}`
+  expect parse("--memory 1.5G" + end).setup().memory_ceiling == 3 << 29
+  expect complaint(each("--memory lots", "--memory 0") + end)
+    == "--memory has to be a size, such as 512M or 8G"
 }

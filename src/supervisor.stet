@@ -1,8 +1,9 @@
-// Runs one command against the clock, and leaves none of its processes behind.
+// Runs one command against the clock and a memory ceiling, and leaves none of its processes behind.
 import exec
 import tasks
+import ./memory
 
-pub type Ending = succeeded(Duration) | out_of_time | failed(Text)
+pub type Ending = succeeded(Duration) | out_of_time | over_memory(bytes: Int) | failed(Text)
 
 // `log` gets the command's standard error, and its standard output too if there's no `output` file.
 pub data Job {
@@ -11,12 +12,15 @@ pub data Job {
   log: Path,
   variables: List<exec.Variable> = [],
   time_limit: Duration = forever,
+  memory_ceiling: Int? = none,
 }
 
 pub data Interrupted {}
 
 // How long a command has between SIGTERM and SIGKILL, and its helpers have to follow it out.
 const grace = 1s
+
+const memory_interval = 20ms
 
 pub fn run(job: Job) -> Ending {
   // In a tree, even the processes that detach themselves are tracked, and end with the command.
@@ -36,16 +40,18 @@ pub fn run(job: Job) -> Ending {
   }
 
   ending = watch(child, started, job) catch e {
-    stop(child)
+    stop(child, grace)
     fail e
   }
 
-  stop(child)
+  // One that's over the ceiling would only grow further while it was given time.
+  stop(child, if ending is :over_memory(_) { 0s } else { grace })
   ending
 }
 
 // Returns as soon as the ending is known, which may be while the command is still running.
 fn watch(child: exec.Child, started: MonotonicTime, job: Job) -> Ending {
+  var memory_watch = job.memory_ceiling.map(ceiling => memory.Watch(ceiling))
   loop {
     if tasks.is_canceled() { fail Interrupted {} }
 
@@ -53,13 +59,27 @@ fn watch(child: exec.Child, started: MonotonicTime, job: Job) -> Ending {
     has_ended = Exec.has_ended(child)
     used = Clock.monotonic() - started
     if used >= job.time_limit { return :out_of_time }
-    if has_ended { return judge_exit(child, used) }
+    if has_ended { return judge_exit(child, used, job.memory_ceiling) }
 
-    _ = tasks.limit_waits(job.time_limit - used, () => Exec.wait_without_reaping(child))
+    var pause = job.time_limit - used
+    if edit memory_watch is some(watcher) {
+      if watcher.look() is some(bytes) { return :over_memory(bytes) }
+
+      // A large tree is looked at less often, to leave the machine to the trial.
+      look_time = Clock.monotonic() - started - used
+      pause = min(pause - look_time, max(memory_interval, look_time * 20))
+    }
+
+    _ = tasks.limit_waits(pause, () => Exec.wait_without_reaping(child))
   }
 }
 
-fn judge_exit(child: exec.Child, used: Duration) -> Ending {
+fn judge_exit(child: exec.Child, used: Duration, memory_ceiling: Int?) -> Ending {
+  // The kernel's record of the peak catches a spike that came after the last look.
+  if memory_ceiling is some(ceiling) and Exec.resource_usage(child) is :ok(_, _, some(peak)) {
+    if peak > ceiling { return :over_memory(peak) }
+  }
+
   had_leftovers = Exec.killed_leftovers(child)
   match exec.wait_for_end(child) {
     // What was left running may have been part of the work.
@@ -72,9 +92,9 @@ fn judge_exit(child: exec.Child, used: Duration) -> Ending {
   }
 }
 
-fn stop(child: exec.Child) {
+fn stop(child: exec.Child, notice: Duration) {
   if Exec.has_ended(child) { return }
 
   // A large process can take a while to die, and it mustn't overlap the next trial.
-  if exec.stop(child, :term, grace) is :timed_out { _ = exec.wait_for_end(child) }
+  if exec.stop(child, :term, notice) is :timed_out { _ = exec.wait_for_end(child) }
 }

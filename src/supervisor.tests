@@ -38,3 +38,9 @@ test "an interruption stops the command, and isn't taken for a cutoff" {
   expect tasks.limit_waits(1s, () => run(render(5s))) fails Interrupted {}
   expect Exec.signals.has(:term)
 }
+
+test "a peak that no look saw is caught at the exit" {
+  Exec.register("render", Script { resource_usage: (0, 0, 1000) })
+  expect run(Job { ..render(5s), memory_ceiling: 999 }) == :over_memory(1000)
+  expect run(Job { ..render(5s), memory_ceiling: 1000 }) is :succeeded(_)
+}

@@ -1,0 +1,58 @@
+#!/bin/sh
+# Races real processes that use memory in different ways, under a ceiling of 100 MiB.
+set -eu
+. "$(dirname "$0")/helpers.sh"
+
+cat > render.py <<'END'
+import mmap, os, subprocess, sys, threading, time
+
+def fill(mib): return b"x" * (mib << 20)
+
+worker = [sys.executable, "render.py", "worker"]
+mode = sys.argv[1]
+if mode == "usual":
+    time.sleep(0.5)
+elif mode == "worker":
+    held = fill(60)
+    time.sleep(60)
+elif mode == "hog":
+    held = fill(200)
+    time.sleep(60)
+elif mode == "spike":
+    os.write(1, b"picture\n")
+    held = fill(100)
+    os._exit(0)
+elif mode == "workers":
+    for _ in range(2):
+        threading.Thread(target=subprocess.run, args=[worker]).start()
+elif mode == "orphans":
+    for _ in range(2):
+        subprocess.run(["setsid", "--fork"] + worker)
+    time.sleep(60)
+elif mode == "sharing":
+    # The first child is left as a zombie while the others run.
+    held = fill(50)
+    for delay in [0, 0.3, 0.3, 0.3]:
+        if os.fork() == 0:
+            time.sleep(delay)
+            os._exit(0)
+    time.sleep(0.4)
+    for _ in range(4):
+        os.wait()
+elif mode == "reserving":
+    held = mmap.mmap(-1, 1 << 30)
+    time.sleep(0.1)
+print("picture")
+END
+command='python3 render.py {mode} {scene}'
+
+tune 0 --memory 100M --slowdown 20 --passes 1 --current mode=usual \
+  --try mode=hog,spike,workers,orphans,sharing,reserving cave -- $command
+recommends mode=reserving
+for mode in hog spike workers orphans; do
+  reports "mode=$mode: rejected on cave: over the memory ceiling"
+done
+reports 'mode=sharing: [0-9.]*s$'
+
+tune 1 --memory 100M --current mode=hog --try mode=usual cave -- $command
+reports 'the current settings were rejected on cave: over the memory ceiling'
