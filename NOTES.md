@@ -12,3 +12,18 @@
 4. Settings that fail the output check, go over the memory ceiling or crash can't win.
 5. My current settings stay recommended unless the final comparison beats them.
 6. Only one trial runs at a time, and nothing that it started outlives it.
+
+## Other rules
+- A tie in a round goes to the candidate that ran first. Later rounds run the fastest first, and reuse no earlier timings.
+- Places in a round stay empty if too few finish. A lone candidate goes straight to the final.
+- Scenes are taken in the order given. Once they're all in use, further rounds use them all again.
+- A setting's current value is always among its choices, but the current combination is never a candidate.
+- The current settings run the first scene twice at the start, so that output which never repeats is reported before any racing.
+- Without `--check`, empty output from the current settings is an error, since any settings would match it.
+- A trial is rejected if it exits with a code other than 0, dies by a signal, or leaves a process running for over a second after it exits. Its time runs until its last process ends.
+- A trial that's cut off gets SIGTERM, and SIGKILL a second later. One that's over the ceiling is killed at once.
+- The current settings have no time limit. A `--check` line has no time limit or memory ceiling.
+- The two sides of the final take turns to go first, and it ends at the first pass that the challenger doesn't win.
+- Commands get no standard input. Sizes are in powers of 1,024.
+- Outputs are kept in a folder under $TMPDIR, which needs room for one for each scene and one more. It's removed at the end, and after SIGINT, SIGTERM or SIGHUP.
+- A race that fails or is interrupted prints nothing on standard output.
