@@ -41,6 +41,7 @@ fn CommandBench.run_trial(edit self, candidate: Candidate, scene: Str, limit: Du
     supervisor.run returned :succeeded(elapsed) and CommandBench.output_problem returned none
   }
 
+  io.remove(@log(), durable: false)
   io.remove_tree(@out(), durable: false)
   io.make_folders(@out(), durable: false)
   time = match supervisor.run(@job(candidate, scene, limit)) {

@@ -41,6 +41,10 @@ tune 1 --current mode=quick --try mode=usual cave -- ./missing {mode} {scene}
 recommends ''
 reports "couldn't start ./missing"
 
+# A command that never started isn't quoted as saying what the one before it did.
+tune 0 --current shell=sh --try shell=./missing cave -- {shell} -c 'echo {scene}; echo noise >&2'
+reports "couldn't start ./missing: no such file or folder$"
+
 # A signal ends the trial that's running. SIGKILL comes last, since it leaves the files behind.
 for signal in 15 9; do
   rm -f started
