@@ -18,7 +18,7 @@ The race is reported on standard error, and the settings to use are printed on s
 3. **Cutoffs.** A candidate is stopped, even in the middle of a scene, once its total reaches that of the last qualifying place, or three times that of the current settings (`--slowdown`).
 4. **Final.** The winner and the current settings are timed afresh on all the scenes, three times (`--passes`). The winner is only recommended if it saves more than 2% (`--margin`) every time.
 
-Run it on a machine that's otherwise idle.
+Run it on a machine that's otherwise idle, with scenes that take long enough to stand out from the noise of starting a process.
 
 ## The command
 It's run without a shell. In its words, `{NAME}` is a setting, `{scene}` is the scene, and `{out}` is an empty folder for the output, as in `-o {out}/frame.exr`. With no `{out}`, its standard output is saved in that folder, as `stdout`. To tune a variable, begin with `env OMP_NUM_THREADS={threads}`.
@@ -33,11 +33,11 @@ It's run without a shell. In its words, `{NAME}` is a setting, `{scene}` is the 
 These take each trial's reported outcome as given.
 - Everyone in a round is tried on the same scenes, and so are both sides of the final.
 - A timing is the sum of one finished trial on each of those scenes. A trial that was cut off or rejected is never part of one.
-- A round has places for half its entrants, rounded up. Whoever is dropped for their time had reached the round's time limit, or that many others were at least as fast.
+- A round has places for half its entrants, rounded up. Whoever is dropped for their time had reached the round's time limit, or every place went to a candidate that was at least as fast.
 - A trial only counts as finished if the command was seen to succeed and the output check found no problem.
-- Other settings are only recommended if they advanced from every round, finished every trial of the final, and beat the current settings by more than the margin in each pass.
+- Other settings are only recommended if they advanced from every round, finished every trial of the final, and beat the current settings by more than the margin, on timings that were taken in the final.
 
 ## What's only tested
 - Timing and stopping processes, measuring their memory, comparing outputs, and that trials never overlap.
-- The command line, the sampling, each round's scenes and time limit, and what's printed.
-- That a challenger who does win the final is recommended.
+- The command line, the sampling, each round's scenes and time limit, that all who advance enter the next round, and what's printed.
+- That each pass of the final is judged by its own two timings, and that a challenger who wins them all is recommended.

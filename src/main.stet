@@ -5,7 +5,6 @@ import cli
 import io
 import sockets
 import ./bench { CommandBench, Setup }
-import ./final { Verdict }
 import ./options { Options }
 import ./progress
 import ./race { Plan }
@@ -14,7 +13,7 @@ import ./trial { Abort, Bench }
 
 fn recommend(plan: Plan) -> Candidate {
   claim if succeeds and result != plan.current {
-    any final.run returned :switch(winner, _) { result == winner }
+    any race.run returned :switch(winner, _) { result == winner }
   }
 
   verdict = race.run(plan)
