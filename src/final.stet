@@ -34,6 +34,21 @@ fn Pass.is_won(self, margin: Percent) -> Bool {
   i128(@challenger.micros()) * 100 < i128(@current.micros()) * (100 - margin)
 }
 
+// Each pass has two places of its own in the order of the final's timings.
+spec fn challenger_turn(pass: Int) -> Int { 2 * pass + pass % 2 }
+spec fn current_turn(pass: Int) -> Int { 2 * pass + 1 - pass % 2 }
+
+// The time that was taken at that turn, if it has come and all its trials finished.
+spec fn timing_at(turn: Int) -> Duration? {
+  if time_scenes.calls.get(turn)?.result is some(:finished(time)) { time } else { none }
+}
+
+spec fn was_won(pass: Int, margin: Int) -> Bool {
+  timing_at(current_turn(pass)) is some(usual)
+    and timing_at(challenger_turn(pass)) is some(tuned)
+    and (usual.micros() - tuned.micros()) * 100 > usual.micros() * margin
+}
+
 // Asking for a win in every pass keeps one disturbed timing from unseating the current settings.
 pub fn run(
   current: Candidate,
@@ -42,7 +57,16 @@ pub fn run(
   limit: Duration,
   terms: Terms,
 ) -> Verdict {
-  claim before time_scenes(_, used, _) { used == scenes }
+  // Each pass times both sides on the same scenes, and only the challenger has a time limit.
+  claim before time_scenes(candidate, used, allowance) {
+    turn = time_scenes.calls.size
+    used == scenes
+      and if turn == challenger_turn(turn / 2) {
+        candidate == challenger and allowance == limit
+      } else {
+        candidate == current and allowance == forever
+      }
+  }
 
   // A switch rests on finished timings that were taken here, and on no others.
   claim if succeeds and result is :switch(winner, passes) {
@@ -54,6 +78,33 @@ pub fn run(
         time_scenes(current) returned :finished(pass.current)
           and time_scenes(challenger) returned :finished(pass.challenger)
       }
+  }
+
+  // Each pass is won on its own two timings, so one lucky pair can't count twice.
+  claim if succeeds and result is :switch(_, passes) {
+    every index, pass in passes {
+      timing_at(current_turn(index)) == pass.current
+        and timing_at(challenger_turn(index)) == pass.challenger
+        and was_won(index, terms.margin)
+    }
+  }
+
+  // The challenger is only turned down if it was seen to lose a pass, for the reason that's given.
+  claim if succeeds and result is :keep(reason) {
+    turns = time_scenes.calls.size
+    pass = (turns - 1) / 2
+    0 < turns <= 2 * terms.passes and match reason {
+      :unfinished => turns - 1 == challenger_turn(pass) and timing_at(turns - 1) is none
+      :not_faster => timing_at(current_turn(pass)) is not none
+        and timing_at(challenger_turn(pass)) is not none
+        and not was_won(pass, terms.margin)
+      :no_challenger => false
+    }
+  }
+
+  // There's a verdict unless the bench gave out, or the current settings were rejected.
+  claim if fails {
+    time_scenes failed _ or time_scenes(current) returned :rejected(_, _)
   }
 
   // It never makes things slower, and it saves more than the margin each time.

@@ -41,3 +41,26 @@ test "a challenger doesn't win because the current settings crashed" {
   Bench.outcomes["old"] = :rejected("cave", :failed("crashed"))
   expect verdict() fails Abort { reason: "the current settings were rejected on cave: crashed" }
 }
+
+test "each pass is judged by its own two timings" {
+  // The machine slows down so much that a time from another pass would change the result.
+  first = Pass { current: 10s, challenger: each(9s, 11s) }
+  second = Pass { current: 40s, challenger: each(36s, 44s) }
+  third = Pass { current: 160s, challenger: each(144s, 176s) }
+  passes: List<Pass> = [first, second, third]
+  lost_at = passes.find_where(pass => pass.challenger > pass.current)
+  played = passes[..(lost_at else 2) + 1]
+  for index, pass in played {
+    times = if index == 1 {
+      [pass.current, pass.challenger]
+    } else {
+      [pass.challenger, pass.current]
+    }
+
+    for time in times { Bench.run.answer_next(:ok(:finished(time))) }
+  }
+
+  expect verdict()
+    == if lost_at is none { :switch(named("new"), passes) } else { :keep(:not_faster) }
+  expect Bench.run.calls.size == 2 * played.size
+}

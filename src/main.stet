@@ -12,8 +12,13 @@ import ./space { Candidate }
 import ./trial { Abort, Bench }
 
 fn recommend(plan: Plan) -> Candidate {
-  claim if succeeds and result != plan.current {
-    any race.run returned :switch(winner, _) { result == winner }
+  // There's one race, and its verdict is followed either way.
+  claim before race.run(raced) { raced == plan and race.run never called }
+  claim if succeeds {
+    last race.run returned verdict and match verdict {
+      :switch(winner, _) => result == winner
+      :keep(_) => result == plan.current
+    }
   }
 
   verdict = race.run(plan)

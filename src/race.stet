@@ -28,7 +28,9 @@ pub fn run(plan: Plan) -> Verdict {
   }
 
   claim final.run.calls.size <= 1
-  claim if succeeds and result is :switch(_, _) { final.run returned result }
+  claim if succeeds {
+    final.run returned result or (final.run never called and result is :keep(:no_challenger))
+  }
 
   // Nobody who was put out of a round comes back to win.
   claim if succeeds and result is :switch(winner, _) {
