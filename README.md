@@ -34,9 +34,11 @@ These take each trial's reported outcome as given.
 - Everyone in a round is tried on the same scenes, and so are both sides of the final.
 - A timing is the sum of one finished trial on each of those scenes. A trial that was cut off or rejected is never part of one.
 - A round has places for half its entrants, rounded up. Whoever is dropped for their time had reached the round's time limit, or every place went to a candidate that was at least as fast.
+- The first round has every candidate, and each later one has just those who advanced. The last one left goes to the final.
+- Each round's scenes and time limit, and the final's, are as described under "The race".
 - A trial only counts as finished if the command was seen to succeed and the output check found no problem.
 - Other settings are only recommended if they advanced from every round, finished every trial of the final, and beat the current settings by more than the margin in every pass, on that pass's own two timings. The final only turns down a challenger that was seen to lose a pass.
 
 ## What's only tested
 - Timing and stopping processes, measuring their memory, comparing outputs, and that trials never overlap.
-- The command line, the sampling, each round's scenes and time limit, that all who advance enter the next round, and what's printed.
+- The command line, the sampling, and what's printed.

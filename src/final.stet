@@ -1,7 +1,7 @@
 // The final: the winner of the rounds and the current settings are both timed afresh.
 import ./progress
 import ./space { Candidate }
-import ./trial { Abort, time_scenes }
+import ./trial { Abort, time_scenes, timing_at }
 
 pub type Count = Int where 1 <= it
 pub type Percent = Int where 0 <= it <= 99
@@ -37,11 +37,6 @@ fn Pass.is_won(self, margin: Percent) -> Bool {
 // Each pass has two places of its own in the order of the final's timings.
 spec fn challenger_turn(pass: Int) -> Int { 2 * pass + pass % 2 }
 spec fn current_turn(pass: Int) -> Int { 2 * pass + 1 - pass % 2 }
-
-// The time that was taken at that turn, if it has come and all its trials finished.
-spec fn timing_at(turn: Int) -> Duration? {
-  if time_scenes.calls.get(turn)?.result is some(:finished(time)) { time } else { none }
-}
 
 spec fn was_won(pass: Int, margin: Int) -> Bool {
   timing_at(current_turn(pass)) is some(usual)

@@ -3,7 +3,7 @@ import ./final { Count, Verdict, time_current }
 import ./progress
 import ./round
 import ./space { Candidate }
-import ./trial { time_scenes }
+import ./trial { time_scenes, timing_at }
 
 pub type Scenes = List<Text> where it.size > 0
 
@@ -19,6 +19,21 @@ pub data Plan {
 
 spec fn has_always_advanced(candidate: Candidate) -> Bool {
   every round.run returned ranking { ranking.leaders.any(leader => leader.candidate == candidate) }
+}
+
+// Everyone at first, and then just those who advanced from the latest round, fastest first.
+spec fn are_still_in(plan: Plan, field: [Candidate]) -> Bool {
+  (round.run never called and field == plan.candidates)
+    or (last round.run returned ranking
+      and field == ranking.leaders.map(leader => leader.candidate))
+}
+
+// `slowdown` times what the current settings took on those scenes, or else the longest Duration.
+spec fn is_limit_for(plan: Plan, scene_count: Int, limit: Duration) -> Bool {
+  last time_baseline returned times
+    and 0 <= scene_count <= times.size
+    and limit.micros()
+      == min(times[..scene_count].sum(time => time.micros()) * plan.slowdown, 1 << 60)
 }
 
 pub fn run(plan: Plan) -> Verdict {
@@ -37,11 +52,39 @@ pub fn run(plan: Plan) -> Verdict {
     plan.candidates.has(winner) and has_always_advanced(winner)
   }
 
+  // Nobody is lost on the way. There are rounds until one is left for the final, or none is.
+  claim before round.run(entrants, _, _) { entrants.size > 1 and are_still_in(plan, entrants) }
+  claim before final.run(_, challenger, _, _, _) { are_still_in(plan, [challenger]) }
+  claim if succeeds { final.run called or are_still_in(plan, []) }
+
+  // A round has twice the scenes of the one before, in the order given. The last two get them all.
+  claim before round.run(entrants, scenes, _) {
+    doubled = plan.first_scenes * 2.power(round.run.calls.size)
+    scenes.is_prefix_of(plan.scenes)
+      and scenes.size
+        == if entrants.size == 2 { plan.scenes.size } else { min(doubled, plan.scenes.size) }
+  }
+
+  // Each time limit comes from the current settings' time on the very same scenes.
+  claim before time_baseline(timed) { timed == plan and time_baseline never called }
+  claim before round.run(_, scenes, limit) { is_limit_for(plan, scenes.size, limit) }
+  claim before final.run(_, _, scenes, limit, _) { is_limit_for(plan, scenes.size, limit) }
+
   baseline = time_baseline(plan)
+  prove every time in baseline { time >= 0s }
   var field = plan.candidates, scene_count = 0, number = 0
   while field.size > 1 {
     invariant every entrant in field {
       plan.candidates.has(entrant) and has_always_advanced(entrant)
+    }
+
+    invariant are_still_in(plan, field)
+    invariant number == round.run.calls.size
+    invariant if number == 0 {
+      scene_count == 0
+    } else {
+      field.size <= 1
+        or scene_count == min(plan.first_scenes * 2.power(number - 1), plan.scenes.size)
     }
 
     number += 1
@@ -62,6 +105,17 @@ pub fn run(plan: Plan) -> Verdict {
 
 // Times the current settings on each scene, which also makes the outputs that others must match.
 fn time_baseline(plan: Plan) -> List<Duration> {
+  // Each time is from a finished trial of the current settings on that scene alone.
+  claim before time_scenes(candidate, scenes, _) {
+    turn = time_scenes.calls.size
+    candidate == plan.current and scenes == [plan.scenes.get(turn) else plan.scenes[0]]
+  }
+
+  claim if succeeds {
+    result.size == plan.scenes.size
+      and every at, time in result { timing_at(at) == time and time >= 0s }
+  }
+
   progress.say("Current settings: {plan.current}")
   var times = List<Duration>()
   for scene in plan.scenes {
@@ -86,6 +140,10 @@ fn next_scene_count(plan: Plan, previous: Size, entrants: Size) -> Size {
 }
 
 fn total(times: [Duration]) -> Duration {
+  claim if every time in times { time >= 0s } {
+    result.micros() == min(times.sum(time => time.micros()), 1 << 60)
+  }
+
   var sum = 0s
   for time in times { sum += time }
   sum

@@ -49,6 +49,24 @@ test "candidates that hang are given up on, and the current settings stay" {
   expect Bench.run.calls[2..].map(call => call.args.limit) == [600s, 600s]
 }
 
+test "each time limit is a multiple of the current settings' time on the same scenes" {
+  for at, time in [200s, 300s, 500s] { Bench.outcomes["old s{at}"] = :finished(time) }
+  add_close_field(8)
+  expect winner_of(plan_of(8, 3)) == "c0"
+
+  // c0 goes first in three rounds and has two passes, so it starts each with the whole limit.
+  starts =
+    Bench.run.calls.filter(call => call.args.candidate == named("c0") and call.args.scene == "s0")
+  expect starts.map(call => call.args.limit) == [600s, 1500s, 3000s, 3000s, 3000s]
+}
+
+test "the largest slowdown and first round that can be given still make a race" {
+  add_close_field(3)
+  most = Int.max_value()
+  expect winner_of(Plan { ..plan_of(3, 2), first_scenes: most, slowdown: most }) == "c0"
+  expect scenes_run_by("c2") == "01"
+}
+
 test "a lone candidate goes straight to the final" {
   add_close_field(1)
   expect winner_of(plan_of(1, 2)) == "c0"

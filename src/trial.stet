@@ -26,6 +26,12 @@ spec fn micros_used() -> Int {
   })
 }
 
+// A turn is one call of `time_scenes`. This is its time, if it has come and all its trials
+// finished.
+pub spec fn timing_at(turn: Int) -> Duration? {
+  if time_scenes.calls.get(turn)?.result is some(:finished(time)) { time } else { none }
+}
+
 // Runs a candidate on each scene in turn, for as long as its total stays within `allowance`.
 pub fn time_scenes(candidate: Candidate, scenes: [Text], allowance: Duration) -> Outcome {
   claim before Bench.run(tried, _, _) { tried == candidate }
