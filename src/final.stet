@@ -1,7 +1,7 @@
 // The final: the winner of the rounds and the current settings are both timed afresh.
 import ./progress
 import ./space { Candidate }
-import ./trial { Abort, time_scenes, timing_at }
+import ./trial { Abort, has_always_finished, time_scenes, timing_at }
 
 pub type Count = Int where 1 <= it
 pub type Percent = Int where 0 <= it <= 99
@@ -66,6 +66,7 @@ pub fn run(
   // A switch rests on finished timings that were taken here, and on no others.
   claim if succeeds and result is :switch(winner, passes) {
     winner == challenger
+      and has_always_finished(winner)
       and passes.size == terms.passes
       and time_scenes.calls.size == 2 * terms.passes
       and every time_scenes returned outcome { outcome is :finished(_) }

@@ -8,10 +8,12 @@ import ./bench { CommandBench, Setup }
 import ./options { Options }
 import ./progress
 import ./race { Plan }
-import ./space { Candidate }
+import ./space { Candidate, are_distinct }
 import ./trial { Abort, Bench }
 
 fn recommend(plan: Plan) -> Candidate {
+  proved require are_distinct(plan.candidates)
+
   // There's one race, and its verdict is followed either way.
   claim before race.run(raced) { raced == plan and race.run never called }
   claim if succeeds {
@@ -30,6 +32,8 @@ fn recommend(plan: Plan) -> Candidate {
 }
 
 fn tune(plan: Plan, setup: Setup) -> u8 {
+  proved require are_distinct(plan.candidates)
+
   recommended = io.with_temp_folder(folder => {
     with Bench = CommandBench(setup, folder) { recommend(plan) }
   }) catch e {

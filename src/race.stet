@@ -2,8 +2,8 @@
 import ./final { Count, Verdict, time_current }
 import ./progress
 import ./round
-import ./space { Candidate }
-import ./trial { time_scenes, timing_at }
+import ./space { Candidate, are_distinct }
+import ./trial { has_always_finished, time_scenes, timing_at }
 
 pub type Scenes = List<Text> where it.size > 0
 
@@ -37,6 +37,8 @@ spec fn is_limit_for(plan: Plan, scene_count: Int, limit: Duration) -> Bool {
 }
 
 pub fn run(plan: Plan) -> Verdict {
+  proved require are_distinct(plan.candidates)
+
   // Only the final can unseat the current settings, and it's run on all the scenes.
   claim before final.run(current, _, scenes, _, terms) {
     current == plan.current and scenes == plan.scenes and terms == plan.terms
@@ -51,6 +53,9 @@ pub fn run(plan: Plan) -> Verdict {
   claim if succeeds and result is :switch(winner, _) {
     plan.candidates.has(winner) and has_always_advanced(winner)
   }
+
+  // Settings that were cut off or rejected in any trial at all can't win.
+  claim if succeeds and result is :switch(winner, _) { has_always_finished(winner) }
 
   // Nobody is lost on the way. There are rounds until one is left for the final, or none is.
   claim before round.run(entrants, _, _) { entrants.size > 1 and are_still_in(plan, entrants) }
@@ -78,7 +83,8 @@ pub fn run(plan: Plan) -> Verdict {
       plan.candidates.has(entrant) and has_always_advanced(entrant)
     }
 
-    invariant are_still_in(plan, field)
+    invariant every entrant in field { has_always_finished(entrant) }
+    invariant are_still_in(plan, field) and are_distinct(field)
     invariant number == round.run.calls.size
     invariant if number == 0 {
       scene_count == 0

@@ -14,6 +14,12 @@ pub Candidate is Shown {
   }
 }
 
+pub spec fn are_distinct(candidates: [Candidate]) -> Bool {
+  every later in 0..candidates.size {
+    every earlier in 0..later { candidates[earlier] != candidates[later] }
+  }
+}
+
 // The current value is always among the choices, so a candidate can leave this setting alone.
 pub fn Knob.new(name: Str, current: Str, others: [Text]) -> Knob {
   var values = Set<Text>()
@@ -40,6 +46,8 @@ fn sample_size(knobs: [Knob], wanted: Int) -> Int {
 //
 // Each setting's values are dealt from a shuffled deck, so all are tried before any is repeated.
 pub fn sample(knobs: [Knob], wanted: Int, seed: Int) -> List<Candidate> {
+  claim are_distinct(result)
+
   size = sample_size(knobs, wanted)
   unchanged = current(knobs)
   var rng = random.new(seed), decks = knobs.map(_ => List<Text>()), sampled = Set<Candidate>()

@@ -1,5 +1,5 @@
 // Who is qualifying so far in a round, and how much time that leaves the next candidate.
-import ./space { Candidate }
+import ./space { Candidate, are_distinct }
 
 pub data Finisher { candidate: Candidate, time: Duration }
 
@@ -37,6 +37,10 @@ pub fn Standings.allowance(self) -> Duration {
 pub fn Standings.record(edit self, finisher: Finisher) {
   claim @places == old @places and @limit == old @limit
   claim every leader in @leaders { leader == finisher or (old @leaders).has(leader) }
+  claim if are_distinct((old @leaders).map(leader => leader.candidate))
+      and every leader in old @leaders { leader.candidate != finisher.candidate } {
+    are_distinct(@leaders.map(leader => leader.candidate))
+  }
 
   // Only those who can't qualify are left out, and no later result gives them a chance again.
   claim @leaders.has(finisher) or finisher.time >= @allowance()

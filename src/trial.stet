@@ -26,6 +26,10 @@ spec fn micros_used() -> Int {
   })
 }
 
+pub spec fn has_always_finished(candidate: Candidate) -> Bool {
+  every Bench.run(tried, _, _) returned answer { tried != candidate or answer is :ok(:finished(_)) }
+}
+
 // A turn is one call of `time_scenes`. This is its time, if it has come and all its trials
 // finished.
 pub spec fn timing_at(turn: Int) -> Duration? {
@@ -35,6 +39,11 @@ pub spec fn timing_at(turn: Int) -> Duration? {
 // Runs a candidate on each scene in turn, for as long as its total stays within `allowance`.
 pub fn time_scenes(candidate: Candidate, scenes: [Text], allowance: Duration) -> Outcome {
   claim before Bench.run(tried, _, _) { tried == candidate }
+
+  // Each trial gets just the time that's left, and none is started with none.
+  claim before Bench.run(_, _, limit) {
+    limit > 0s and limit.micros() == allowance.micros() - micros_used()
+  }
 
   // A timing is the sum of one finished trial on each scene.
   claim if succeeds and result is :finished(total) {
