@@ -20,6 +20,20 @@ pub fn CommandBench.new(setup: Setup, folder: Path) -> CommandBench {
 
 pub CommandBench is Bench {
   fn run(edit self, candidate: Candidate, scene: Str, limit: Duration) -> Bench.run {
+    // The race gets the outcome of one trial, which is the one that it asked for.
+    claim before CommandBench.run_trial(_, tried, used, allowed) {
+      tried == candidate
+        and used == scene
+        and allowed == limit
+        and CommandBench.run_trial never called
+    }
+
+    claim if result is :ok(reported) {
+      CommandBench.run_trial returned reported
+    } else {
+      CommandBench.run_trial failed _
+    }
+
     outcome = @run_trial(candidate, scene, limit) catch e {
       return match e {
         supervisor.Interrupted(_) => :canceled
@@ -36,9 +50,25 @@ fn CommandBench.out(self) -> Path { "{@folder}/out" }
 fn CommandBench.log(self) -> Path { "{@folder}/log" }
 
 fn CommandBench.run_trial(edit self, candidate: Candidate, scene: Str, limit: Duration) -> Outcome {
+  // The first job is the command, under the trial's limits.
+  claim before supervisor.run(job) {
+    supervisor.run called
+      or (job.time_limit == limit and job.memory_ceiling == old @setup.memory_ceiling)
+  }
+
   // A trial only finishes if the command succeeded in that time, and its output passed the check.
-  claim if succeeds and result is :finished(elapsed) {
-    supervisor.run returned :succeeded(elapsed) and CommandBench.output_problem returned none
+  claim if succeeds {
+    supervisor.run.calls.first()?.result is some(ending) and match ending {
+      :succeeded(elapsed) => last CommandBench.output_problem returned found
+        and if found is some(problem) {
+          result == :rejected(scene, :wrong_output(problem))
+        } else {
+          result == :finished(elapsed)
+        }
+      :out_of_time => result is :cut_off
+      :over_memory(_) => result is :rejected(_, :over_memory(_))
+      :failed(_) => result is :rejected(_, :failed(_))
+    }
   }
 
   io.remove(@log(), durable: false)

@@ -3,12 +3,15 @@
 import io
 import unix
 
-pub type Watch { ceiling: Int, was_over: Bool = false }
+pub type Watch { pub readonly ceiling: Int, was_over: Bool = false }
 
 pub fn Watch.new(ceiling: Int) -> Watch { Watch { ceiling } }
 
 // Takes one look, and returns how much memory the trial has used if that's over the ceiling.
 pub fn Watch.look(edit self) -> Int? {
+  claim @ceiling == old @ceiling
+  claim if succeeds and result is some(bytes) { bytes > @ceiling }
+
   processes = trial_processes()
   var resident = 0
   for pid in processes {

@@ -23,6 +23,22 @@ const grace = 1s
 const memory_interval = 20ms
 
 pub fn run(job: Job) -> Ending {
+  // The command is started once, and is watched under the job's own limits from before its start.
+  claim before exec.start { Clock.monotonic.calls.size == 1 and exec.start never called }
+  claim before watch(child, started, watched) {
+    exec.start returned :started(child)
+      and Clock.monotonic.calls.first()?.result == started
+      and watched.time_limit == job.time_limit
+      and watched.memory_ceiling == job.memory_ceiling
+      and watch never called
+      and Exec.signal never called
+  }
+
+  // What was seen then is what's reported, even if the command exits with 0 when it's stopped.
+  claim if succeeds {
+    watch returned result or (result is :failed(_) and exec.start never returned :started(_))
+  }
+
   // In a tree, even the processes that detach themselves are tracked, and end with the command.
   options = exec.Start {
     output: :file(job.output else job.log, :truncate),
@@ -49,10 +65,59 @@ pub fn run(job: Job) -> Ending {
   ending
 }
 
+spec fn has_exited_cleanly() -> Bool {
+  last exec.wait_for_end returned :exited(0) and last Exec.killed_leftovers returned false
+}
+
+spec fn was_seen_over(ceiling: Int) -> Bool {
+  memory.Watch.look returned some(_)
+    or any Exec.resource_usage returned :ok(_, _, some(peak)) { peak > ceiling }
+}
+
 // Returns as soon as the ending is known, which may be while the command is still running.
 fn watch(child: exec.Child, started: MonotonicTime, job: Job) -> Ending {
+  // A command only succeeds if it exited with 0 by itself, in time, and was never seen over the
+  // ceiling. It's only turned down for breaking one of those rules.
+  claim Exec.signal never called
+  claim if succeeds {
+    last Clock.monotonic returned now and match result {
+      :succeeded(time) => has_exited_cleanly()
+        and time == now - started
+        and time < job.time_limit
+        and if job.memory_ceiling is some(ceiling) { not was_seen_over(ceiling) }
+      :out_of_time => now - started >= job.time_limit
+      :over_memory(bytes) =>
+        job.memory_ceiling is some(ceiling) and was_seen_over(ceiling) and bytes > ceiling
+      :failed(_) => exec.wait_for_end called and not has_exited_cleanly()
+    }
+  }
+
+  // Its time runs until after it was seen to end.
+  claim before exec.wait_for_end {
+    last Exec.has_ended returned true
+      and after Exec.has_ended returned true { Clock.monotonic called }
+  }
+
+  // Under a ceiling, it's looked at before each wait, and its peak is read while that's on record.
+  claim before memory.Watch.look(watcher) { job.memory_ceiling == watcher.ceiling }
+  claim before Exec.wait_without_reaping {
+    job.memory_ceiling is none
+      or memory.Watch.look.calls.size > Exec.wait_without_reaping.calls.size
+  }
+
+  claim before Exec.resource_usage { last Exec.has_ended returned true }
+  claim before exec.wait_for_end { job.memory_ceiling is none or Exec.resource_usage called }
+
+  // Leftovers, too, are only on record between its end and the wait for its exit status.
+  claim before Exec.killed_leftovers {
+    last Exec.has_ended returned true and exec.wait_for_end never called
+  }
+
   var memory_watch = job.memory_ceiling.map(ceiling => memory.Watch(ceiling))
   loop {
+    invariant job.memory_ceiling is none
+      or memory.Watch.look.calls.size >= Exec.wait_without_reaping.calls.size
+
     if tasks.is_canceled() { fail Interrupted {} }
 
     // The clock is read second, so a timing is never shorter than the run.

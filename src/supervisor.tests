@@ -44,3 +44,25 @@ test "a peak that no look saw is caught at the exit" {
   expect run(Job { ..render(5s), memory_ceiling: 999 }) == :over_memory(1000)
   expect run(Job { ..render(5s), memory_ceiling: 1000 }) is :succeeded(_)
 }
+
+test "a command that exits with 0 just as its time runs out has no timing" {
+  sim.set_max_delay(0ms)
+  Exec.register("render", Script { steps: [:sleep(5s)] })
+  expect run(render(5s)) == :out_of_time
+  expect run(render(5001ms)) == :succeeded(5s)
+}
+
+test "a command that exits with 0 after it was told to stop has no timing" {
+  sim.set_max_delay(0ms)
+  Exec.register("render", Script { steps: [:sleep(5.5s)], ignores_signals: true })
+  expect run(render(5s)) == :out_of_time
+  expect Exec.wait returned :exited(0)
+}
+
+test "a command that's killed or leaves processes behind has no timing" {
+  Exec.register("render", Script {})
+  Exec.killed_leftovers.answer_next(true)
+  expect run(render(5s)) == :failed("left processes running")
+  Exec.wait.answer_next(:killed(11))
+  expect run(render(5s)) == :failed("killed by signal 11")
+}
