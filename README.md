@@ -38,6 +38,7 @@ These take each trial's reported outcome as given.
 - Each round's scenes and time limit, and the final's, are as described under "The race".
 - Nobody is tried twice in a round, or takes two of its places. Settings that were cut off or rejected in any trial can't win.
 - A trial only counts as finished if its command exited with 0 in time, before it was sent any signal, was never seen over the memory ceiling, and passed the output check.
+- The current settings finish each scene before anyone else tries it. Only they make its reference, which is never replaced, and each later output is checked against the reference of its own scene.
 - Other settings are only recommended if they advanced from every round, finished every trial of the final, and beat the current settings by more than the margin in every pass, on that pass's own two timings. The final only turns down a challenger that was seen to lose a pass.
 
 ## What's only tested

@@ -10,12 +10,21 @@ import ./trial { Bench, Outcome }
 // `check` is a shell line that takes the place of comparing outputs byte for byte.
 pub data Setup { command: List<Text>, check: Text?, memory_ceiling: Int? }
 
-// The first trial on a scene makes that scene's reference output, so it has to be of the current
+// A scene's reference output is that of the first trial to finish on it, which is of the `current`
 // settings. `folder` is a temporary one, which holds the references and the latest trial's files.
-pub type CommandBench { setup: Setup, folder: Path, references: Map<Text, Path> = Map() }
+pub type CommandBench {
+  setup: Setup,
+  current: Candidate,
+  folder: Path,
+  references: Map<Text, Size> = Map(),
+}
+  // Each scene's reference has a number of its own.
+  claim every at, entry in @references.entry_list() { entry.value == at }
 
-pub fn CommandBench.new(setup: Setup, folder: Path) -> CommandBench {
-  CommandBench { setup, folder }
+pub fn CommandBench.new(setup: Setup, current: Candidate, folder: Path) -> CommandBench {
+  claim result.setup == setup and result.current == current and result.references.is_empty()
+
+  CommandBench { setup, current, folder }
 }
 
 pub CommandBench is Bench {
@@ -49,7 +58,38 @@ pub CommandBench is Bench {
 fn CommandBench.out(self) -> Path { "{@folder}/out" }
 fn CommandBench.log(self) -> Path { "{@folder}/log" }
 
+fn CommandBench.reference(self, scene: Str) -> Path? {
+  reference_path(@folder, try @references.get(scene))
+}
+
+fn reference_path(folder: Path, number: Size) -> Path { "{folder}/reference-{number}" }
+
 fn CommandBench.run_trial(edit self, candidate: Candidate, scene: Str, limit: Duration) -> Outcome {
+  // race.run proves that it asks for trials in this order.
+  require candidate == @current or @references.has(scene)
+
+  // A reference is never replaced, and only a finished trial of the current settings makes one.
+  claim @setup == old @setup and @current == old @current and identical(@folder, old @folder)
+  claim every other: Text {
+    @references.get(other) == (old @references).get(other)
+      or (other == scene
+        and not (old @references).has(scene)
+        and candidate == @current
+        and succeeds
+        and result is :finished(_))
+  }
+
+  claim if succeeds and result is :finished(_) { @references.has(scene) }
+
+  // The output that's checked is this trial's alone, and it's checked as this scene's.
+  claim before supervisor.run {
+    any io.remove_tree(cleared, _) returned _ { identical(cleared, (old self).out()) }
+  }
+
+  claim before CommandBench.output_problem(bench, checked) {
+    checked == scene and identical(bench, old self) and supervisor.run returned :succeeded(_)
+  }
+
   // The first job is the command, under the trial's limits.
   claim before supervisor.run(job) {
     supervisor.run called
@@ -100,14 +140,44 @@ fn CommandBench.job(self, candidate: Candidate, scene: Str, limit: Duration) -> 
 }
 
 fn CommandBench.keep_as_reference(edit self, scene: Str) {
-  reference: Path = "{@folder}/reference-{@references.size}"
-  io.rename(@out(), reference, durable: false)
-  @references[scene] = reference
+  proved require not @references.has(scene)
+  claim if succeeds {
+    any io.rename_new(from, to, _) returned _ {
+      identical(from, @out()) and identical(some(to), @reference(scene))
+    }
+  }
+
+  number = @references.size
+  io.rename_new(@out(), reference_path(@folder, number), durable: false)
+  @references[scene] = number
 }
 
 fn CommandBench.output_problem(self, scene: Str) -> Text? {
+  // Either check compares the output with the reference of its own scene.
+  claim before outputs.difference(expected, actual) {
+    identical(some(expected), @reference(scene)) and identical(actual, @out())
+  }
+
+  claim before CommandBench.run_check(bench, line, checked, expected) {
+    identical(bench, self)
+      and @setup.check == line
+      and checked == scene
+      and identical(expected, @reference(scene) else @out())
+  }
+
+  // No output passes without its check.
+  claim if succeeds and result is none {
+    if @setup.check is not none {
+      last CommandBench.run_check returned none
+    } else if @references.has(scene) {
+      last outputs.difference returned none
+    } else {
+      last outputs.is_empty returned false
+    }
+  }
+
   if not io.exists(@out()) { return "the output folder is gone" }
-  reference = @references.get(scene)
+  reference = @reference(scene)
 
   // A scene's first output is its own reference, and the user's check may still find fault with it.
   if @setup.check is some(line) { return @run_check(line, scene, reference else @out()) }
@@ -116,6 +186,10 @@ fn CommandBench.output_problem(self, scene: Str) -> Text? {
 }
 
 fn CommandBench.run_check(self, line: Str, scene: Str, reference: Path) -> Text? {
+  claim if succeeds {
+    (result is none) == (last supervisor.run returned :succeeded(_))
+  }
+
   variables: List<exec.Variable> = [
     exec.Variable { name: "OUT", value: exec.path_argument(@out()) },
     exec.Variable { name: "REFERENCE", value: exec.path_argument(reference) },

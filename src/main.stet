@@ -34,8 +34,10 @@ fn recommend(plan: Plan) -> Candidate {
 fn tune(plan: Plan, setup: Setup) -> u8 {
   proved require are_distinct(plan.candidates)
 
+  claim before CommandBench.new(used, current, _) { used == setup and current == plan.current }
+
   recommended = io.with_temp_folder(folder => {
-    with Bench = CommandBench(setup, folder) { recommend(plan) }
+    with Bench = CommandBench(setup, plan.current, folder) { recommend(plan) }
   }) catch e {
     reason = match e {
       Abort(abort) => abort.reason

@@ -3,7 +3,7 @@ import ./final { Count, Verdict, time_current }
 import ./progress
 import ./round
 import ./space { Candidate, are_distinct }
-import ./trial { has_always_finished, time_scenes, timing_at }
+import ./trial { Bench, has_always_finished, time_scenes, timing_at }
 
 pub type Scenes = List<Text> where it.size > 0
 
@@ -38,6 +38,12 @@ spec fn is_limit_for(plan: Plan, scene_count: Int, limit: Duration) -> Bool {
 
 pub fn run(plan: Plan) -> Verdict {
   proved require are_distinct(plan.candidates)
+
+  // Nobody else is tried on a scene until the current settings have finished it, which makes its
+  // reference output.
+  claim before Bench.run(candidate, scene, _) {
+    candidate == plan.current or Bench.run(plan.current, scene) returned :ok(:finished(_))
+  }
 
   // Only the final can unseat the current settings, and it's run on all the scenes.
   claim before final.run(current, _, scenes, _, terms) {
@@ -120,6 +126,10 @@ fn time_baseline(plan: Plan) -> List<Duration> {
   claim if succeeds {
     result.size == plan.scenes.size
       and every at, time in result { timing_at(at) == time and time >= 0s }
+  }
+
+  claim if succeeds {
+    every scene in plan.scenes { Bench.run(plan.current, scene) returned :ok(:finished(_)) }
   }
 
   progress.say("Current settings: {plan.current}")

@@ -53,6 +53,10 @@ pub fn time_scenes(candidate: Candidate, scenes: [Text], allowance: Duration) ->
       and total >= 0s
   }
 
+  claim if succeeds and result is :finished(_) {
+    every scene in scenes { Bench.run(candidate, scene) returned :ok(:finished(_)) }
+  }
+
   // Nobody is cut off with time left, or rejected without a fault.
   claim if succeeds and result is :cut_off { micros_used() >= allowance.micros() }
   claim if succeeds and result is :rejected(_, _) { Bench.run returned :ok(:rejected(_, _)) }
