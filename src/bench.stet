@@ -147,6 +147,8 @@ fn CommandBench.keep_as_reference(edit self, scene: Str) {
     }
   }
 
+  // A command may link its output to a file that it rewrites each time, and any would match that.
+  outputs.unshare(@out())
   number = @references.size
   io.rename_new(@out(), reference_path(@folder, number), durable: false)
   @references[scene] = number

@@ -31,6 +31,21 @@ pub fn is_empty(folder: Path) -> Bool {
   not listing(io.Folder.open_to_read(folder)).any((_, stat) => stat.kind is :file and stat.size > 0)
 }
 
+// Replaces each hard link with a copy, so that nothing can change the folder by another name.
+pub fn unshare(path: Path) {
+  folder = io.Folder.open_to_edit(path)
+  for name, _ in listing(folder) {
+    details = file_details.metadata_in(folder, name) else fail folder.error(name, :missing)
+    if details.kind is not :file or details.links == 1 { continue }
+
+    // It's removed first, since a file that's read-only can't be saved over.
+    original = folder.open(name)
+    folder.remove(name, durable: false)
+    folder.save_with(name, durable: false, add => original.read_with(add))
+    file_details.set_metadata(folder, name, mode: details.mode & 0o777, modified: details.modified)
+  }
+}
+
 fn listing(folder: io.Folder) -> Map<Text, io.Stat> {
   Map.of(folder.walk(enter: _ => true), entry => (entry.name, entry.stat))
 }

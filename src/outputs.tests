@@ -48,3 +48,16 @@ test "empty files aren't output" {
   save_in_both("frame", "x")
   expect not is_empty("a")
 }
+
+test "an unshared folder keeps its bytes and modes when a file that it was linked to changes" {
+  save_in_both("frame", "pixels")
+  file_details.make_hard_link("a/layers/frame", "cache")
+  mode = each(0o755, 0o444)
+  file_details.chmod("cache", mode)
+  unshare("a")
+
+  file_details.chmod("cache", 0o600)
+  io.open_to_write("cache").write_at(0, "noise!")
+  expect difference("a", "b") is none
+  expect file_details.metadata("a/layers/frame", follow: false)?.mode == mode
+}

@@ -1,0 +1,24 @@
+#!/bin/sh
+# Races a command that renders to a file of its own, and then links that into the output.
+set -eu
+. "$(dirname "$0")/helpers.sh"
+
+cat > render <<'END'
+#!/bin/sh
+if [ "$1" = wrong ]; then echo noise; else echo "picture of $2"; fi > cache
+ln cache "$3/frame"
+case $1 in
+  usual) sleep 1 ;;
+esac
+END
+chmod +x render
+race='--current mode=usual --try mode=wrong cave -- ./render {mode} {scene} {out}'
+
+race_with() {
+  tune 0 "$@" $race
+  recommends mode=usual
+  reports 'mode=wrong: rejected on cave: failed the output check: .*differ'
+}
+
+race_with
+race_with --check 'cmp "$REFERENCE/frame" "$OUT/frame"'
