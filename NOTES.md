@@ -21,6 +21,7 @@
 - The current settings run the first scene twice at the start, so that output which never repeats is reported before any racing.
 - Without `--check`, empty output from the current settings is an error, since any settings would match it.
 - A file in a reference output that's a hard link is copied, so a later trial can't change it. A symbolic link is only compared by the path that it holds.
+- A trial fails the output check if it removes its output folder, or puts a file or a link in its place.
 - A trial is rejected if it exits with a code other than 0, dies by a signal, or leaves a process running for over a second after it exits. Its time runs until its last process ends.
 - A trial that's cut off gets SIGTERM, and SIGKILL a second later. One that's over the ceiling is killed at once.
 - The current settings have no time limit. A `--check` line has no time limit or memory ceiling.

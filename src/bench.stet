@@ -178,7 +178,7 @@ fn CommandBench.output_problem(self, scene: Str) -> Text? {
     }
   }
 
-  if not io.exists(@out()) { return "the output folder is gone" }
+  if not outputs.is_folder(@out()) { return "the output folder is gone" }
   reference = @reference(scene)
 
   // A scene's first output is its own reference, and the user's check may still find fault with it.

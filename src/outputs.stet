@@ -26,6 +26,9 @@ pub fn difference(expected: Path, actual: Path) -> Text? {
   unmatched.keys().first().map(name => "{name} is extra")
 }
 
+// A link to a folder doesn't count, since every trial's could lead to the same place.
+pub fn is_folder(path: Path) -> Bool { file_details.metadata(path, follow: false)?.kind == :folder }
+
 // Whether there isn't a byte in the folder, so that matching it would show nothing.
 pub fn is_empty(folder: Path) -> Bool {
   not listing(io.Folder.open_to_read(folder)).any((_, stat) => stat.kind is :file and stat.size > 0)
