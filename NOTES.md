@@ -23,6 +23,7 @@
 - A file in a reference output that's a hard link is copied, so a later trial can't change it. A symbolic link is only compared by the path that it holds.
 - A trial fails the output check if it removes its output folder, or puts a file or a link in its place.
 - A trial is rejected if it exits with a code other than 0, dies by a signal, or leaves a process running for over a second after it exits. Its time runs until its last process ends.
+- One process's peak counts against the memory ceiling at once. A total for several has to be over it in two samples in a row.
 - A trial that's cut off gets SIGTERM, and SIGKILL a second later. One that's over the ceiling is killed at once.
 - The current settings have no time limit. A `--check` line has no time limit or memory ceiling.
 - The two sides of the final take turns to go first, and it ends at the first pass that the challenger doesn't win.

@@ -1,8 +1,12 @@
 import exec { FakeExec, FakeStreams, Script, Scripts }
+import io
 import sim
 import system { FakeDisk }
+import unix { FakeProcess }
+import ./fake_proc { kib, list_trial, set_memory }
 
 with Exec, Scripts = FakeExec.new(),
+  Process = FakeProcess.new(),
   Net = FakeStreams.new(),
   Fs, Disk, FileInfo, FileControl = FakeDisk.new()
 
@@ -65,4 +69,25 @@ test "a command that's killed or leaves processes behind has no timing" {
   expect run(render(5s)) == :failed("left processes running")
   Exec.wait.answer_next(:killed(11))
   expect run(render(5s)) == :failed("killed by signal 11")
+}
+
+test "a command that's seen over the ceiling is killed at once" {
+  sim.set_max_delay(0ms)
+  Exec.register("render", Script { steps: [:sleep(0.5s)], ignores_signals: true })
+  list_trial("10")
+  set_memory(10, resident: 101)
+  started = Clock.monotonic()
+  expect run(Job { ..render(5s), memory_ceiling: 100 * kib }) == :over_memory(101 * kib)
+  expect Clock.monotonic() == started and Exec.signals.has(:kill)
+  expect run(Job { ..render(5s), memory_ceiling: 101 * kib }) == :succeeded(0.5s)
+}
+
+test "a command whose memory can't be watched is stopped, and has no timing" {
+  Exec.register("render", Script { steps: [:sleep(1s)] })
+  expect run(Job { ..render(5s), memory_ceiling: 100 * kib }) fails io.Error {
+    reason: :missing,
+    ..,
+  }
+
+  expect Exec.signals.has(:term)
 }

@@ -1,0 +1,62 @@
+import system { FakeDisk }
+import unix { FakeProcess }
+import ./fake_proc { kib, list_children, list_trial, set_memory }
+
+with Fs, Disk, FileInfo, FileControl = FakeDisk.new(), Process = FakeProcess.new()
+
+fn two_looks(ceiling: Int) -> (Int?, Int?) {
+  var watch = Watch(ceiling)
+  first = watch.look()
+  (first, watch.look())
+}
+
+test "one process's peak counts at once, even after it has given the memory back" {
+  list_trial("10")
+  set_memory(10, resident: 1, peak: 100)
+  expect Watch(100 * kib - 1).look() == 100 * kib
+  expect two_looks(100 * kib) is (none, none)
+}
+
+test "orphans, and the children of every thread, count toward the total" {
+  list_trial("10 11")
+  for pid in 10..=13 { set_memory(pid, resident: 25) }
+  list_children(10, thread: 20, "12")
+  list_children(12, thread: 12, "13")
+  expect two_looks(100 * kib - 1) == (none, some(100 * kib))
+  expect two_looks(100 * kib) is (none, none)
+}
+
+test "shared pages count once, unless a process hides its share" {
+  list_trial("10 11")
+  for pid in [10, 11] { set_memory(pid, resident: 80, share: 40) }
+  expect two_looks(100 * kib) is (none, none)
+  Fs.denied.push("/proc/11/smaps_rollup")
+  expect two_looks(100 * kib) == (none, some(120 * kib))
+}
+
+test "a total has to be over the ceiling in two looks in a row" {
+  list_trial("10 11")
+  set_memory(10, resident: 60)
+  var watch = Watch(100 * kib)
+  for resident in [60, 10, 60] {
+    set_memory(11, resident)
+    expect watch.look() is none
+  }
+
+  expect watch.look() == 120 * kib
+}
+
+test "a process that's exiting or gone doesn't hide the others" {
+  list_trial("10 11 12 13")
+  Fs.write_file("/proc/11/status", "State:\tZ (zombie)\n")
+  for pid in [12, 13] { set_memory(pid, resident: 60) }
+  expect two_looks(100 * kib) == (none, some(120 * kib))
+}
+
+test "memory that can't be read isn't taken for none" {
+  expect two_looks(100 * kib) fails io.Error { reason: :missing, .. }
+  list_trial("10")
+  set_memory(10, resident: 200)
+  Fs.denied.push("/proc/10/status")
+  expect two_looks(100 * kib) fails io.Error { reason: :denied, .. }
+}
