@@ -39,8 +39,9 @@ These take each trial's reported outcome as given.
 - Nobody is tried twice in a round, or takes two of its places. Settings that were cut off or rejected in any trial can't win.
 - A trial only counts as finished if its command exited with 0 in time, before it was sent any signal, was never seen over the memory ceiling, and passed the output check.
 - The current settings finish each scene before anyone else tries it. Only they make its reference, which is never replaced, and each later output is checked against the reference of its own scene.
+- A trial isn't started until the one before it has reported, and by then its processes have ended or been sent SIGKILL.
 - Other settings are only recommended if they advanced from every round, finished every trial of the final, and beat the current settings by more than the margin in every pass, on that pass's own two timings. The final only turns down a challenger that was seen to lose a pass.
 
 ## What's only tested
-- Timing and stopping processes, measuring their memory, comparing outputs, and that trials never overlap.
+- Timing and stopping processes, measuring their memory, and comparing outputs.
 - The command line, the sampling, and what's printed.

@@ -9,7 +9,11 @@ import ./options { Options }
 import ./progress
 import ./race { Plan }
 import ./space { Candidate, are_distinct }
+import ./supervisor
 import ./trial { Abort, Bench }
+
+// Every process is run under the supervisor's rules.
+claim never uses programs except [supervisor.run]
 
 fn recommend(plan: Plan) -> Candidate {
   proved require are_distinct(plan.candidates)

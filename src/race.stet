@@ -39,6 +39,11 @@ spec fn is_limit_for(plan: Plan, scene_count: Int, limit: Duration) -> Bool {
 pub fn run(plan: Plan) -> Verdict {
   proved require are_distinct(plan.candidates)
 
+  // No trial starts until the one before it is over.
+  claim before Bench.run {
+    every call in Bench.run.calls { call.result is not none }
+  }
+
   // Nobody else is tried on a scene until the current settings have finished it, which makes its
   // reference output.
   claim before Bench.run(candidate, scene, _) {

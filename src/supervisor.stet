@@ -39,6 +39,14 @@ pub fn run(job: Job) -> Ending {
     watch returned result or (result is :failed(_) and exec.start never returned :started(_))
   }
 
+  // However the watch ends, the command's whole tree has then ended or been sent SIGKILL.
+  claim before exec.start(_, how) { how.group is :tree(_) }
+  claim after exec.start returned :started(child) {
+    Exec.has_ended(child) returned true or exec.stop(child) called
+  }
+
+  claim after exec.stop(child, _, _) returned :timed_out { exec.wait_for_end(child) called }
+
   // In a tree, even the processes that detach themselves are tracked, and end with the command.
   options = exec.Start {
     output: :file(job.output else job.log, :truncate),
