@@ -44,4 +44,4 @@ These take each trial's reported outcome as given.
 
 ## What's only tested
 - Timing and stopping processes, measuring their memory, and comparing outputs.
-- The command line, the sampling, and what's printed.
+- The command line, the sampling, and the report on standard error.

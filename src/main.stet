@@ -8,7 +8,7 @@ import ./bench { CommandBench, Setup }
 import ./options { Options }
 import ./progress
 import ./race { Plan }
-import ./space { Candidate, are_distinct }
+import ./space { Candidate, Choice, are_distinct }
 import ./supervisor
 import ./trial { Abort, Bench }
 
@@ -35,10 +35,32 @@ fn recommend(plan: Plan) -> Candidate {
   }
 }
 
+spec fn listing(choices: [Choice]) -> [u8] {
+  choices.flat_map(choice => "{choice.name}={choice.value}\n".bytes)
+}
+
+fn print_choices(choices: [Choice]) {
+  claim io.printed() == listing(choices)
+
+  for at, choice in choices {
+    invariant io.printed() == listing(choices[..at])
+
+    Console.print("{choice.name}={choice.value}")
+  }
+}
+
 fn tune(plan: Plan, setup: Setup) -> u8 {
   proved require are_distinct(plan.candidates)
 
   claim before CommandBench.new(used, current, _) { used == setup and current == plan.current }
+
+  // It prints the recommended settings and nothing else, or nothing if the race didn't finish.
+  claim before recommend(raced) { raced == plan and recommend never called }
+  claim if result == 0 {
+    last recommend returned settings and io.printed() == listing(settings.choices)
+  } else {
+    io.printed() == ""
+  }
 
   recommended = io.with_temp_folder(folder => {
     with Bench = CommandBench(setup, plan.current, folder) { recommend(plan) }
@@ -53,7 +75,7 @@ fn tune(plan: Plan, setup: Setup) -> u8 {
     return 1
   }
 
-  for choice in recommended.choices { Console.print("{choice.name}={choice.value}") }
+  print_choices(recommended.choices)
   0
 }
 
