@@ -137,6 +137,10 @@ fn time_baseline(plan: Plan) -> List<Duration> {
     every scene in plan.scenes { Bench.run(plan.current, scene) returned :ok(:finished(_)) }
   }
 
+  claim if succeeds {
+    every Bench.run returned answer { answer is :ok(:finished(_)) }
+  }
+
   progress.say("Current settings: {plan.current}")
   var times = List<Duration>()
   for scene in plan.scenes {
