@@ -42,11 +42,7 @@ spec fn listing(choices: [Choice]) -> [u8] {
 fn print_choices(choices: [Choice]) {
   claim io.printed() == listing(choices)
 
-  for at, choice in choices {
-    invariant io.printed() == listing(choices[..at])
-
-    Console.print("{choice.name}={choice.value}")
-  }
+  for choice in choices { Console.print("{choice.name}={choice.value}") }
 }
 
 fn tune(plan: Plan, setup: Setup) -> u8 {
