@@ -30,18 +30,31 @@ It's run without a shell. In its words, `{NAME}` is a setting, `{scene}` is the 
 **The memory ceiling** (`--memory`) is on the resident memory of all of a trial's processes together, with shared pages counted once. That's sampled about every 20 ms, and less often if a sample is slow. So a brief spike that's spread over several processes can be missed, and a trial can overshoot before it's killed. A single process's spike is also caught from the kernel's record of its peak. Swap, GPU memory and work that's handed to a daemon aren't counted.
 
 ## What's proved
-These take each trial's reported outcome as given.
-- Everyone in a round is tried on the same scenes, and so are both sides of the final.
-- A timing is the sum of one finished trial on each of those scenes. A trial that was cut off or rejected is never part of one.
-- A round has places for half its entrants, rounded up. Whoever is dropped for their time had reached the round's time limit, or every place went to a candidate that was at least as fast.
+**One trial.** These take as given what the clock, the kernel, the memory sampling and the output comparison report.
+- A trial only counts as finished if its command exited with 0 in time, before it was sent any signal, left no process running, was never seen over the memory ceiling, and passed the output check. One that started is only cut off or rejected for breaking one of those rules.
+- Its time runs from before it's started until after it was seen to end. Under a ceiling, its memory is sampled before each wait, and its peak is asked for when it exits.
+- When it reports, its processes have ended or been sent SIGKILL.
+- Its output is checked against the reference that's on record for its own scene, if there is one yet. A scene's first finished trial makes that record, which is never replaced.
+
+**The race.** These hold whatever outcomes the trials report.
+- A trial isn't started until the one before it has reported.
+- The current settings finish each scene before anyone else tries it, so the references are theirs.
 - The first round has every candidate, and each later one has just those who advanced. The last one left goes to the final.
-- Each round's scenes and time limit, and the final's, are as described under "The race".
-- Nobody is tried twice in a round, or takes two of its places. Settings that were cut off or rejected in any trial can't win.
-- A trial only counts as finished if its command exited with 0 in time, before it was sent any signal, was never seen over the memory ceiling, and passed the output check.
-- The current settings finish each scene before anyone else tries it. Only they make its reference, which is never replaced, and each later output is checked against the reference of its own scene.
-- A trial isn't started until the one before it has reported, and by then its processes have ended or been sent SIGKILL.
-- Other settings are only recommended if they advanced from every round, finished every trial of the final, and beat the current settings by more than the margin in every pass, on that pass's own two timings. The final only turns down a challenger that was seen to lose a pass.
+- Each round's scenes and time limit, and the final's, are as described under "The race". Everyone in a round is tried once, on the same scenes, and both sides of the final run the same scenes too.
+- A timing is the sum of one finished trial on each of those scenes. A trial that was cut off or rejected is never part of one.
+- A round has places for half its entrants, rounded up, and nobody takes two. Whoever is dropped for their time had reached the round's time limit, or every place went to a candidate that was at least as fast.
+- Other settings are only recommended if they advanced from every round, finished every one of their trials, and beat the current settings by more than the margin in every pass of the final, on that pass's own two timings. The final only turns down a challenger that was seen to lose a pass.
+- The settings that are printed are the ones that the race recommended. None are printed if it didn't finish.
+
+## What's checked at run time
+The tuner stops if one of these is broken.
+- Only the current settings may run a scene that has no reference yet.
+- A reference is never moved onto another.
+- A finished trial's time isn't negative, or over its limit.
 
 ## What's only tested
-- Timing and stopping processes, measuring their memory, and comparing outputs.
-- The command line, the sampling, and the report on standard error.
+- Finding a trial's processes in /proc, and adding up their memory. That processes really are gone once they've been stopped.
+- Filling in the command, keeping and comparing the output files, and what a `--check` line is given.
+- That the cutoff tightens as soon as a round's places are filled, and who gets a tie.
+- That a race comes to an end, with a verdict, when nothing goes wrong.
+- The command line, which candidates are sampled, and the report on standard error.
