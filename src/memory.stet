@@ -57,7 +57,7 @@ fn children_of(pid: Int) -> List<Int> {
   var children = List<Int>()
   for thread in threads {
     listed = read_unless_gone("/proc/{pid}/task/{thread}/children")
-    for word in listed.words() { children.push(word.to_int() else panic("a pid is a number")) }
+    for word in listed.words() { children.push(word.to_int() else fail garbled()) }
   }
 
   children
@@ -86,11 +86,18 @@ fn is_gone(failure: io.Error) -> Bool {
   failure.reason is :missing or FileInfo.take_cause(failure.reason)?.name() == "ESRCH"
 }
 
+// Linux gives a process at most 2^56 bytes of address space.
+type Kibibytes = Int where 0 <= it <= 1 << 46
+
+// A report that makes no sense ends the race, like one that can't be read.
+fn garbled() -> io.Error { io.error("/proc", :invalid) }
+
 // Reads a line such as "VmRSS:  1708 kB". A process that's exiting has no such lines.
 fn bytes_in(report: [u8], label: Str) -> Int {
   for line in report.split('\n') {
     amount = line.strip_prefix(label) else continue
-    return (amount.words().first()?.to_int() else panic("the kernel writes a number of kB")) * 1024
+    number = amount.words().first()?.to_int() else fail garbled()
+    return (Kibibytes.of(number) else fail garbled()) * 1024
   }
 
   0

@@ -60,3 +60,16 @@ test "memory that can't be read isn't taken for none" {
   Fs.denied.push("/proc/10/status")
   expect two_looks(100 * kib) fails io.Error { reason: :denied, .. }
 }
+
+test "a garbled report isn't taken for no memory" {
+  list_trial("10 11")
+  for pid in [10, 11] { set_memory(pid, resident: 60) }
+  (name, contents) = each(
+    ("task/10/children", "p"),
+    ("status", "VmHWM:"),
+    ("status", "VmRSS:9223372036854775"),
+    ("smaps_rollup", "Pss:"),
+  )
+  Fs.write_file("/proc/10/{name}", contents)
+  expect two_looks(100 * kib) fails io.Error { reason: :invalid, .. }
+}
