@@ -59,6 +59,12 @@ fn CommandBench.out(self) -> Path { "{@folder}/out" }
 fn CommandBench.log(self) -> Path { "{@folder}/log" }
 
 fn CommandBench.reference(self, scene: Str) -> Path? {
+  claim if @references.get(scene) is some(number) {
+    identical(result, some(reference_path(@folder, number)))
+  } else {
+    result is none
+  }
+
   reference_path(@folder, try @references.get(scene))
 }
 
@@ -178,6 +184,14 @@ fn CommandBench.output_problem(self, scene: Str) -> Text? {
     }
   }
 
+  // And none is turned down unless a check found fault with it.
+  claim if succeeds and result is not none {
+    outputs.is_folder returned false
+      or CommandBench.run_check returned some(_)
+      or outputs.difference returned some(_)
+      or outputs.is_empty returned true
+  }
+
   if not outputs.is_folder(@out()) { return "the output folder is gone" }
   reference = @reference(scene)
 
@@ -189,7 +203,7 @@ fn CommandBench.output_problem(self, scene: Str) -> Text? {
 
 fn CommandBench.run_check(self, line: Str, scene: Str, reference: Path) -> Text? {
   claim if succeeds {
-    (result is none) == (last supervisor.run returned :succeeded(_))
+    last supervisor.run returned ending and (result is none) == (ending is :succeeded(_))
   }
 
   variables: List<exec.Variable> = [

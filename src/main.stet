@@ -55,7 +55,7 @@ fn tune(plan: Plan, setup: Setup) -> u8 {
   claim if result == 0 {
     last recommend returned settings and io.printed() == listing(settings.choices)
   } else {
-    io.printed() == ""
+    io.with_temp_folder failed _ and io.printed() == ""
   }
 
   recommended = io.with_temp_folder(folder => {
