@@ -1,5 +1,8 @@
 // These tests run on a simulated machine, where a fake command's output reaches the disk.
 import exec { Script }
+import file_details
+import system
+import tasks
 import server/scenarios
 import ./fakes { named }
 
@@ -72,5 +75,82 @@ test "each trial starts with an empty output folder" {
     io.make_folders(bench.out())
     io.save("{bench.out()}/leftover", "noise")
     expect bench.render("new", "cave", "picture") is :finished(_)
+  })
+}
+
+// Runs a trial on one scene, with `write` standing in for what the command does to the disk.
+fn CommandBench.render_by(edit self, name: Str, write: concurrent fn() fails io.Error) -> Outcome {
+  Exec.register_once("render", Script { steps: [:stdout("log"), :sleep(1h)] }, [name])
+  (outcome, _) = tasks.all(
+    () => @run_trial(named(name), "cave", 2h),
+    () => {
+      _ = tasks.sleep(1m)
+      write()
+    },
+  )
+
+  outcome
+}
+
+table Place | path: Str {
+  top       | "/tmp/race/out"
+  below     | "/tmp/race/out/sub"
+  outside   | "/tmp/cache"
+}
+
+table route(from: Place, to: Place) -> Str {
+  :top     | :below   => "sub/"
+  :top     | :outside => "../../cache/"
+  :below   | :top     => "../"
+  :below   | :outside => "../../../cache/"
+  :outside | :top     => "../race/out/"
+  :outside | :below   => "../race/out/sub/"
+  _        | _        => ""
+}
+
+// A symbolic link, either to the frame or to the folder that holds it.
+data Hop { to: Place, is_absolute: Bool, is_to_folder: Bool }
+type Hops = List<Hop> where it.size <= 3
+
+// Leaves a picture that's read as 0/frame in the output, by way of each hop in turn.
+fn link_picture(hops: [Hop], picture: Str) {
+  var place = Place.top
+  for at, hop in hops {
+    io.make_folders(system.any_path(place.path))
+    next = if hop.is_absolute { "{hop.to.path}/{at + 1}" } else { "{route(place, hop.to)}{at + 1}" }
+    folder = system.any_path("{place.path}/{at}")
+    io.remove_tree(folder)
+    if hop.is_to_folder {
+      file_details.make_symlink(system.any_path(next), folder)
+    } else {
+      up = if hop.is_absolute { "" } else { "../" }
+      io.make_folders(folder)
+      file_details.make_symlink(system.any_path("{up}{next}/frame"), "{folder}/frame")
+    }
+
+    place = hop.to
+  }
+
+  home = system.any_path("{place.path}/{hops.size}")
+  io.make_folders(home)
+  io.save("{home}/frame", picture)
+}
+
+test "however a frame is linked, its reference stays put and a wrong one fails" (hops: Hops) {
+  with_bench(check: none, (edit bench) => {
+    first = bench.render_by("old", () => link_picture(hops, "picture"))
+    if hops.any(hop => hop.to is :outside) {
+      expect first is :rejected(_, :wrong_output(_))
+      return
+    }
+
+    expect first is :finished(_)
+    expect bench.render_by("new", () => link_picture(hops, "picture")) is :finished(_)
+    expect bench.render_by("new", () => link_picture(hops, "noise"))
+      is :rejected(_, :wrong_output(_))
+
+    // These are what a check of the user's would read.
+    expect io.read_text("/tmp/race/reference-0/0/frame") == "picture"
+    expect io.read_text("/tmp/race/out/0/frame") == "noise"
   })
 }
