@@ -4,7 +4,7 @@
 - **What if the current settings themselves go over the memory ceiling, or fail?** Then there's nothing to compare with. The tuner stops with an error and recommends no change. It could instead look for any settings that fit, but the spec only lets a final comparison replace the current ones.
 - **How clearly must the winner beat the current settings?** The spec doesn't say. It has to be faster by more than a margin, 2% unless the user gives another, in every pass of the final. So on a noisy machine a small real gain may be turned down.
 - **When can a candidate "clearly" not win, if too few others have finished to tell?** Once it has used three times as long as the current settings, unless the user gives another factor. Without this, a first candidate that hangs would never be ended.
-- **Should the output check follow a symbolic link out of the output folder?** It doesn't, since the link may be to a large input. It compares the path that the link holds. So if a command writes its real output elsewhere, and leaves only such a link and a log, a wrong result goes unnoticed.
+- **Should the output check follow a symbolic link out of the output folder?** It refuses such an output, even with `--check`, since a later trial could overwrite what the reference leads to. That also turns away a command that only links to an input, unless a wrapper removes the link. The tuner could instead copy what the link leads to, but that may be huge, and it would need leave to read any file.
 
 ## Rules that must always hold
 1. Candidates in a round are compared on the same scenes.
@@ -22,6 +22,7 @@
 - The current settings run the first scene twice at the start, so that output which never repeats is reported before any racing.
 - Without `--check`, empty output from the current settings is an error, since any settings would match it.
 - A file in a reference output that's a hard link is copied, so a later trial can't change it.
+- An absolute symbolic link into the output folder is made relative before the check. One with `..` in it fails the check, as does a link that loops.
 - A trial fails the output check if it removes its output folder, or puts a file or a link in its place.
 - A trial is rejected if it exits with a code other than 0, dies by a signal, or leaves a process running for over a second after it exits. Its time runs until its last process ends.
 - One process's peak counts against the memory ceiling at once. A total for several has to be over it in two samples in a row.

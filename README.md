@@ -27,6 +27,8 @@ It's run without a shell. In its words, `{NAME}` is a setting, `{scene}` is the 
 
     --check 'cmp "$REFERENCE/stdout" "$OUT/stdout"'
 
+With either check, a symbolic link in the output has to stay inside the folder.
+
 **The memory ceiling** (`--memory`) is on the resident memory of all of a trial's processes together, with shared pages counted once. That's sampled about every 20 ms, and less often if a sample is slow. So a brief spike that's spread over several processes can be missed, and a trial can overshoot before it's killed. A single process's spike is also caught from the kernel's record of its peak. Swap, GPU memory and work that's handed to a daemon aren't counted.
 
 ## What's proved

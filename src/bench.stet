@@ -184,15 +184,26 @@ fn CommandBench.output_problem(self, scene: Str) -> Text? {
     }
   }
 
+  // Nor does one that has a part outside its folder.
+  claim if succeeds and result is none {
+    any outputs.stray_link(searched) returned none { identical(searched, @out()) }
+  }
+
   // And none is turned down unless a check found fault with it.
   claim if succeeds and result is not none {
     outputs.is_folder returned false
+      or outputs.stray_link returned some(_)
       or CommandBench.run_check returned some(_)
       or outputs.difference returned some(_)
       or outputs.is_empty returned true
   }
 
   if not outputs.is_folder(@out()) { return "the output folder is gone" }
+  outputs.make_links_relative(@out())
+  if outputs.stray_link(@out()) is some(name) {
+    return "{name} is a link that may leave the output folder"
+  }
+
   reference = @reference(scene)
 
   // A scene's first output is its own reference, and the user's check may still find fault with it.

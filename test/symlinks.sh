@@ -26,7 +26,7 @@ race_with() {
   recommends mode=quick
 
   tune 1 "$@" --current mode=outside --try mode=wrong-outside cave -- $command
-  reports 'the current settings were rejected on cave: .* frame is a link that leaves the output'
+  reports 'the current settings were rejected on cave: .* frame is a link that may leave'
 }
 
 race_with --check 'cmp "$REFERENCE/frame" "$OUT/frame"'
