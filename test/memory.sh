@@ -4,7 +4,7 @@ set -eu
 . "$(dirname "$0")/helpers.sh"
 
 cat > render.py <<'END'
-import mmap, os, subprocess, sys, threading, time
+import ctypes, mmap, os, subprocess, sys, threading, time
 
 def fill(mib): return b"x" * (mib << 20)
 
@@ -29,6 +29,15 @@ elif mode == "orphans":
     for _ in range(2):
         subprocess.run(["setsid", "--fork"] + worker)
     time.sleep(60)
+elif mode == "headless":
+    # In each of two processes, the main thread exits and leaves the work to another.
+    def work():
+        time.sleep(0.1)
+        held = fill(60)
+        time.sleep(60)
+    os.fork()
+    threading.Thread(target=work).start()
+    ctypes.CDLL(None).pthread_exit(None)
 elif mode == "sharing":
     # The first child is left as a zombie while the others run.
     held = fill(50)
@@ -47,9 +56,9 @@ END
 command='python3 render.py {mode} {scene}'
 
 tune 0 --memory 100M --slowdown 20 --passes 1 --current mode=usual \
-  --try mode=hog,spike,workers,orphans,sharing,reserving cave -- $command
+  --try mode=hog,spike,workers,orphans,headless,sharing,reserving cave -- $command
 recommends mode=reserving
-for mode in hog spike workers orphans; do
+for mode in hog spike workers orphans headless; do
   reports "mode=$mode: rejected on cave: over the memory ceiling"
 done
 reports 'mode=sharing: [0-9.]*s$'
