@@ -27,3 +27,14 @@ pub fn set_memory(pid: Int, resident: Int, peak: Int? = none, share: Int? = none
   write("/proc/{pid}", "status", "VmHWM:\t  {peak else resident} kB\nVmRSS:\t  {resident} kB\n")
   write("/proc/{pid}", "smaps_rollup", "Rss:  {resident} kB\nPss:  {share else resident} kB\n")
 }
+
+// Each living thread reports its whole process's memory. The process's own files are those of its
+// main thread, whose id is the pid.
+pub fn set_thread(pid: Int, thread: Int, status: Str, rollup: Str) {
+  var folders: List<Path> = ["/proc/{pid}/task/{thread}"]
+  if thread == pid { folders.push("/proc/{pid}") }
+  for folder in folders {
+    write(folder, "status", status)
+    write(folder, "smaps_rollup", rollup)
+  }
+}

@@ -1,6 +1,6 @@
 import system { FakeDisk }
 import unix { FakeProcess }
-import ./fake_proc { kib, list_children, list_trial, set_memory }
+import ./fake_proc { kib, list_children, list_trial, set_memory, set_thread }
 
 with Fs, Disk, FileInfo, FileControl = FakeDisk.new(), Process = FakeProcess.new()
 
@@ -72,4 +72,36 @@ test "a garbled report isn't taken for no memory" {
   )
   Fs.write_file("/proc/10/{name}", contents)
   expect two_looks(100 * kib) fails io.Error { reason: :invalid, .. }
+}
+
+type Thread = running | exited
+type Threads = List<Thread> where 1 <= it.size <= 3
+data Worker { resident: u8, threads: Threads }
+type Workers = List<Worker> where it.size <= 3
+
+// Returns how much memory that adds to the trial, in KiB.
+fn add_worker(pid: Int, worker: Worker) -> Int {
+  size = Int(worker.resident)
+  for at, thread in worker.threads {
+    match thread {
+      :running => set_thread(pid, pid + at, "VmHWM: {size} kB\nVmRSS: {size} kB", "Pss: {size} kB")
+      :exited => set_thread(pid, pid + at, "State:\tZ (zombie)\n", "")
+    }
+  }
+
+  if worker.threads.all(thread => thread is :exited) { 0 } else { size }
+}
+
+test "each process counts once, whatever its threads are doing" (workers: Workers) {
+  set_memory(10, resident: 1)
+  var pids = "10", total = kib
+  for at, worker in workers {
+    pid = 10_000 + 100 * at
+    pids.add(" {pid}")
+    total += add_worker(pid, worker) * kib
+  }
+
+  list_trial(pids)
+  expect two_looks(total) is (none, none)
+  expect two_looks(total - 1).1 == total
 }
