@@ -15,7 +15,7 @@ pub fn Watch.look(edit self) -> Int? {
   processes = trial_processes()
   var resident = 0
   for pid in processes {
-    status = read_unless_gone("/proc/{pid}/status")
+    status = status_of(pid)
     peak = bytes_in(status, "VmHWM:")
     if peak > @ceiling { return peak }
     resident += bytes_in(status, "VmRSS:")
@@ -47,15 +47,17 @@ fn trial_processes() -> List<Int> {
   found.keys()
 }
 
+fn threads_of(pid: Int) -> List<Text> {
+  io.list_names("/proc/{pid}/task") catch e {
+    if not is_gone(e) { fail e }
+    []
+  }
+}
+
 // Linux lists a child under the thread that started it.
 fn children_of(pid: Int) -> List<Int> {
-  threads = io.list_names("/proc/{pid}/task") catch e {
-    if is_gone(e) { return [] }
-    fail e
-  }
-
   var children = List<Int>()
-  for thread in threads {
+  for thread in threads_of(pid) {
     listed = read_unless_gone("/proc/{pid}/task/{thread}/children")
     for word in listed.words() { children.push(word.to_int() else fail garbled()) }
   }
@@ -66,11 +68,25 @@ fn children_of(pid: Int) -> List<Int> {
 // A process's memory, with each shared page divided among those that share it. A process can hide
 // that figure, and then its pages count in full.
 fn proportional_size(pid: Int) -> Int {
-  rollup = read_unless_gone("/proc/{pid}/smaps_rollup") catch io.Error { reason: :denied, .. } {
-    return bytes_in(read_unless_gone("/proc/{pid}/status"), "VmRSS:")
+  rollup = memory_report(pid, "smaps_rollup", "Pss:") catch io.Error { reason: :denied, .. } {
+    return bytes_in(status_of(pid), "VmRSS:")
   }
 
   bytes_in(rollup, "Pss:")
+}
+
+fn status_of(pid: Int) -> List<u8> { memory_report(pid, "status", "VmRSS:") }
+
+// Once a process's main thread has exited, only its other threads' reports have its memory.
+fn memory_report(pid: Int, name: Str, label: Str) -> List<u8> {
+  own = read_unless_gone("/proc/{pid}/{name}")
+  if own.contains(label) { return own }
+  for thread in threads_of(pid) {
+    report = read_unless_gone("/proc/{pid}/task/{thread}/{name}")
+    if report.contains(label) { return report }
+  }
+
+  own
 }
 
 // A process can end at any moment, and then it has no memory and no children.
