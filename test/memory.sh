@@ -48,6 +48,14 @@ elif mode == "sharing":
     time.sleep(0.4)
     for _ in range(4):
         os.wait()
+elif mode == "spawning":
+    # Until it has opened the pipe and started its program, the child runs in its parent's memory.
+    held = fill(60)
+    pipe = f"pipe-{os.getpid()}"
+    os.mkfifo(pipe)
+    subprocess.Popen(["sh", "-c", f"sleep 0.3; : > {pipe}"])
+    opening = (os.POSIX_SPAWN_OPEN, 0, pipe, os.O_RDONLY, 0)
+    os.posix_spawnp("true", ["true"], os.environ, file_actions=[opening])
 elif mode == "reserving":
     held = mmap.mmap(-1, 1 << 30)
     time.sleep(0.1)
@@ -56,12 +64,13 @@ END
 command='python3 render.py {mode} {scene}'
 
 tune 0 --memory 100M --slowdown 20 --passes 1 --current mode=usual \
-  --try mode=hog,spike,workers,orphans,headless,sharing,reserving cave -- $command
+  --try mode=hog,spike,workers,orphans,headless,sharing,spawning,reserving cave -- $command
 recommends mode=reserving
 for mode in hog spike workers orphans headless; do
   reports "mode=$mode: rejected on cave: over the memory ceiling"
 done
 reports 'mode=sharing: [0-9.]*s$'
+reports 'mode=spawning: [0-9.]*s$'
 
 tune 1 --memory 100M --current mode=hog --try mode=usual cave -- $command
 reports 'the current settings were rejected on cave: over the memory ceiling'
