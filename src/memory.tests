@@ -74,22 +74,52 @@ test "a garbled report isn't taken for no memory" {
   expect two_looks(100 * kib) fails io.Error { reason: :invalid, .. }
 }
 
-type Thread = running | exited
+type Thread =
+  | running
+  | exited
+  | spawning            // It waits in vfork, for a child that runs in this process's memory.
+  | running_with_twin   // It has a child whose own memory looks just the same.
+  | reading_with_child  // It waits for the disk, and has a forked child of the same size.
+  | spawning_with_twin  // It has a twin from earlier, and now waits in vfork.
+
 type Threads = List<Thread> where 1 <= it.size <= 3
 data Worker { resident: u8, threads: Threads }
 type Workers = List<Worker> where it.size <= 3
 
+fn set_living(pid: Int, thread: Int, state: Str, size: Int, of_files: Int = 4) {
+  status = "State:\t{state}\nVmSize: 999 kB\nVmRSS: {size} kB\nRssFile: {of_files} kB\n"
+  set_thread(pid, thread, "{status}VmHWM: {size} kB\n", "Pss: {size} kB\n")
+}
+
 // Returns how much memory that adds to the trial, in KiB.
 fn add_worker(pid: Int, worker: Worker) -> Int {
   size = Int(worker.resident)
-  for at, thread in worker.threads {
-    match thread {
-      :running => set_thread(pid, pid + at, "VmHWM: {size} kB\nVmRSS: {size} kB", "Pss: {size} kB")
-      :exited => set_thread(pid, pid + at, "State:\tZ (zombie)\n", "")
+  var copies = if worker.threads.all(thread => thread is :exited) { 0 } else { 1 }
+  for at, activity in worker.threads {
+    (thread, forked, spawned) = (pid + at, pid + at + 10, pid + at + 20)
+    match activity {
+      :exited => set_thread(pid, thread, "State:\tZ (zombie)\n", "")
+      :running | :running_with_twin => set_living(pid, thread, "R (running)", size)
+      else => set_living(pid, thread, "D (disk sleep)", size)
     }
+
+    var children = ""
+    if activity is :running_with_twin | :spawning_with_twin | :reading_with_child {
+      of_files = if activity is :reading_with_child { 0 } else { 4 }
+      set_living(forked, forked, "R (running)", size, of_files)
+      children.add("{forked} ")
+      copies += 1
+    }
+
+    if activity is :spawning | :spawning_with_twin {
+      set_living(spawned, spawned, "R (running)", size)
+      children.add("{spawned}")
+    }
+
+    list_children(pid, thread, children)
   }
 
-  if worker.threads.all(thread => thread is :exited) { 0 } else { size }
+  copies * size
 }
 
 test "each process counts once, whatever its threads are doing" (workers: Workers) {
