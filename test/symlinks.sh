@@ -11,7 +11,7 @@ case $1 in
 esac
 case $1 in
   wrong*) echo noise ;;
-  quick) echo "picture of $2" ;;
+  quick) sleep 0.3; echo "picture of $2" ;;
   *) sleep 1; echo "picture of $2" ;;
 esac > "$file"
 ln -s "$file" "$3/frame"
