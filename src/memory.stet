@@ -14,7 +14,7 @@ pub fn Watch.look(edit self) -> Int? {
 
   processes = trial_processes()
   var resident = 0
-  for pid in processes {
+  for pid, _ in processes {
     status = status_of(pid)
     peak = bytes_in(status, "VmHWM:")
     if peak > @ceiling { return peak }
@@ -23,28 +23,32 @@ pub fn Watch.look(edit self) -> Int? {
 
   // That sum counts a shared page once for each process. The exact figure has the kernel walk their
   // page tables, which disturbs the timing, so it's only asked for when it could matter.
-  used = if resident > @ceiling { processes.sum(pid => proportional_size(pid)) } else { resident }
+  used = if resident > @ceiling { exact_total(processes) } else { resident }
 
   // While processes start and end, one look can count a page twice. So it takes two in a row.
   was_over = replace(edit @was_over, used > @ceiling)
   if was_over and used > @ceiling { used } else { none }
 }
 
+// Each process's id, and the folder of the thread that started it if it's that thread's latest.
+type Processes = Map<Int, Path?>
+
 // This program's own child only tracks the trial's tree, and adopts its orphans. The trial is all
 // that's below that.
-fn trial_processes() -> List<Int> {
+fn trial_processes() -> Processes {
   own = Process.pid()
 
   // This fails on a kernel that doesn't list children, where a trial would seem to use nothing.
   _ = io.read("/proc/{own}/task/{own}/children")
-  var found = Set<Int>(), parents = children_of(own)
+  var found = Processes(), parents = children_of(own).keys()
   while parents.pop() is some(parent) {
-    for child in children_of(parent) {
-      if found.add(child) { parents.push(child) }
+    for child, starter in children_of(parent) {
+      if not found.has(child) { parents.push(child) }
+      found[child] = starter
     }
   }
 
-  found.keys()
+  found
 }
 
 fn threads_of(pid: Int) -> List<Text> {
@@ -54,15 +58,39 @@ fn threads_of(pid: Int) -> List<Text> {
   }
 }
 
-// Linux lists a child under the thread that started it.
-fn children_of(pid: Int) -> List<Int> {
-  var children = List<Int>()
+// Linux lists children under the thread that started them, oldest first.
+fn children_of(pid: Int) -> Processes {
+  var children = Processes()
   for thread in threads_of(pid) {
-    listed = read_unless_gone("/proc/{pid}/task/{thread}/children")
-    for word in listed.words() { children.push(word.to_int() else fail garbled()) }
+    folder: Path = "/proc/{pid}/task/{thread}"
+    listed = read_unless_gone("{folder}/children")
+    started = listed.words().map(word => word.to_int() else fail garbled())
+    for child in started { children[child] = none }
+    if started.last() is some(latest) { children[latest] = folder }
   }
 
   children
+}
+
+fn exact_total(processes: Processes) -> Int {
+  var total = 0
+  for pid, starter in processes {
+    if starter is some(thread) and borrows_memory(pid, thread) { continue }
+    total += proportional_size(pid)
+  }
+
+  total
+}
+
+// A child of vfork or posix_spawn runs in its parent's memory until it starts its program, and
+// /proc reports all of that for both. Nothing there marks such a child, but the thread that started
+// it waits in state D, and their figures are the same. Those of the heap change too fast to
+// compare.
+fn borrows_memory(pid: Int, starter: Path) -> Bool {
+  parent = read_unless_gone("{starter}/status")
+  if not parent.contains("State:\tD") { return false }
+  child = status_of(pid)
+  ["VmSize:", "RssFile:"].all(label => bytes_in(child, label) == bytes_in(parent, label))
 }
 
 // A process's memory, with each shared page divided among those that share it. A process can hide
