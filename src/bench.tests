@@ -154,3 +154,28 @@ test "however a frame is linked, its reference stays put and a wrong one fails" 
     expect io.read_text("/tmp/race/out/0/frame") == "noise"
   })
 }
+
+test "a read-only folder in the output doesn't end the race" {
+  with_bench(check: none, (edit bench) => {
+    for name in ["old", "old", "new"] {
+      outcome = bench.render_by(name, () => {
+        link_picture([], "picture")
+        file_details.chmod("/tmp/race/out/0", 0o555)
+      })
+
+      expect outcome is :finished(_)
+    }
+  })
+}
+
+test "a frame that can't be read is only its own trial's fault" {
+  with_bench(check: none, (edit bench) => {
+    expect bench.render_by("old", () => link_picture([], "picture")) is :finished(_)
+    outcome = bench.render_by("new", () => {
+      link_picture([], "picture")
+      file_details.chmod("/tmp/race/out/0/frame", 0)
+    })
+
+    expect outcome == :rejected("cave", :wrong_output("0/frame can't be read"))
+  })
+}
