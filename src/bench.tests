@@ -79,10 +79,15 @@ test "each trial starts with an empty output folder" {
 }
 
 // Runs a trial on one scene, with `write` standing in for what the command does to the disk.
-fn CommandBench.render_by(edit self, name: Str, write: concurrent fn() fails io.Error) -> Outcome {
+fn CommandBench.render_by(
+  edit self,
+  name: Str,
+  limit: Duration = 2h,
+  write: concurrent fn() fails io.Error,
+) -> Outcome {
   Exec.register_once("render", Script { steps: [:stdout("log"), :sleep(1h)] }, [name])
   (outcome, _) = tasks.all(
-    () => @run_trial(named(name), "cave", 2h),
+    () => @run_trial(named(name), "cave", limit),
     () => {
       _ = tasks.sleep(1m)
       write()
@@ -177,5 +182,34 @@ test "a frame that can't be read is only its own trial's fault" {
     })
 
     expect outcome == :rejected("cave", :wrong_output("0/frame can't be read"))
+  })
+}
+
+type Rights = Int where 0 <= it <= 7
+data Modes { top: Rights, folder: Rights, frame: Rights }
+
+test "whatever modes a trial leaves, it's judged and cleared away" (modes: Modes, is_late: Bool) {
+  with_bench(check: none, (edit bench) => {
+    hops = [Hop { to: :top, is_absolute: true, is_to_folder: false }]
+    expect bench.render_by("old", () => link_picture(hops, "picture")) is :finished(_)
+    outcome = bench.render_by("new", limit: if is_late { 30m } else { 2h }, () => {
+      link_picture(hops, "picture")
+      file_details.chmod("/tmp/race/out/1/frame", modes.frame << 6)
+      for name in ["0", "1"] {
+        file_details.chmod("/tmp/race/out/{name}", modes.folder << 6)
+      }
+
+      file_details.chmod("/tmp/race/out", modes.top << 6)
+    })
+
+    if is_late {
+      expect outcome == :cut_off
+    } else if modes.frame < 4 {
+      expect outcome == :rejected("cave", :wrong_output("1/frame can't be read"))
+    } else {
+      expect outcome is :finished(_)
+    }
+
+    io.remove_tree("/tmp/race")
   })
 }
