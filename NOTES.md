@@ -23,6 +23,7 @@
 - Without `--check`, empty output from the current settings is an error, since any settings would match it.
 - A file in a reference output that's a hard link is copied, so a later trial can't change it.
 - An absolute symbolic link into the output folder is made relative before the check. One with `..` in it fails the check, as does a link that loops.
+- Permissions aren't compared, and the owner is given full rights to each folder in an output. Without `--check`, a file that can't be read fails the check.
 - A trial fails the output check if it removes its output folder, or puts a file or a link in its place.
 - A trial is rejected if it exits with a code other than 0, dies by a signal, or leaves a process running for over a second after it exits. Its time runs until its last process ends.
 - One process's peak counts against the memory ceiling at once. A total for several has to be over it in two samples in a row.

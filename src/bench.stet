@@ -120,7 +120,7 @@ fn CommandBench.run_trial(edit self, candidate: Candidate, scene: Str, limit: Du
   io.remove(@log(), durable: false)
   io.remove_tree(@out(), durable: false)
   io.make_folders(@out(), durable: false)
-  time = match supervisor.run(@job(candidate, scene, limit)) {
+  time = match @run_job(@job(candidate, scene, limit)) {
     :succeeded(elapsed) => elapsed
     :out_of_time => return :cut_off
     :over_memory(bytes) => return :rejected(scene, :over_memory(bytes))
@@ -143,6 +143,17 @@ fn CommandBench.job(self, candidate: Candidate, scene: Str, limit: Duration) -> 
     time_limit: limit,
     memory_ceiling: @setup.memory_ceiling,
   }
+}
+
+// However a job ends, what it leaves has to be removable.
+fn CommandBench.run_job(self, job: supervisor.Job) -> supervisor.Ending {
+  ending = supervisor.run(job) catch e {
+    as_cleanup(() => outputs.unlock_folders(@out())) catch _ {}  // `e` is the failure to report.
+    fail e
+  }
+
+  outputs.unlock_folders(@out())
+  ending
 }
 
 fn CommandBench.keep_as_reference(edit self, scene: Str) {
@@ -224,7 +235,7 @@ fn CommandBench.run_check(self, line: Str, scene: Str, reference: Path) -> Text?
   ]
 
   job = supervisor.Job { words: ["sh", "-c", line], output: none, log: @log(), variables }
-  match supervisor.run(job) {
+  match @run_job(job) {
     :succeeded(_) => none
     :failed(detail) => @with_last_message(detail)
     :out_of_time | :over_memory(_) => panic("a check has no limits")

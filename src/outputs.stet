@@ -15,7 +15,13 @@ pub fn difference(expected: Path, actual: Path) -> Text? {
     if found.kind != wanted.kind { return "{name} is another kind of file" }
 
     is_same = match wanted.kind {
-      :file => have_same_bytes(expected_folder.open(name), actual_folder.open(name))
+      :file => {
+        file = actual_folder.open(name) catch io.Error { reason: :denied, .. } {
+          return "{name} can't be read"
+        }
+
+        have_same_bytes(expected_folder.open(name), file)
+      }
       :link => file_details.link_target_in(expected_folder, name)
         == file_details.link_target_in(actual_folder, name)
       else => true
@@ -33,6 +39,23 @@ pub fn is_folder(path: Path) -> Bool { file_details.metadata(path, follow: false
 // Whether there isn't a byte in the folder, so that matching it would show nothing.
 pub fn is_empty(folder: Path) -> Bool {
   not listing(io.Folder.open_to_read(folder)).any((_, stat) => stat.kind is :file and stat.size > 0)
+}
+
+// Lets the owner list and change every folder at or below `path`, so that it can be checked and
+// removed. Files are left alone, since one may be a hard link to a file of the user's.
+pub fn unlock_folders(path: Path) {
+  details = file_details.metadata(path, follow: false) else return
+  if details.kind is not :folder { return }
+  if details.mode & 0o700 != 0o700 { file_details.chmod(path, (details.mode | 0o700) & 0xfff) }
+  top = io.Folder.open_to_edit(path)
+  _ = top.walk(enter: name => {
+    mode = (file_details.metadata_in(top, name) else fail top.error(name, :missing)).mode
+    if mode & 0o700 != 0o700 {
+      file_details.set_metadata(top, name, mode: (mode | 0o700) & 0xfff)
+    }
+
+    true
+  })
 }
 
 // An absolute link into the folder wouldn't follow it when it's moved, and would lead into whatever
