@@ -4,6 +4,7 @@
 import cli
 import io
 import sockets
+import system
 import ./bench { CommandBench, Setup }
 import ./options { Options }
 import ./progress
@@ -36,13 +37,18 @@ fn recommend(plan: Plan) -> Candidate {
 }
 
 spec fn listing(choices: [Choice]) -> [u8] {
-  choices.flat_map(choice => "{choice.name}={choice.value}\n".bytes)
+  choices.flat_map(
+    choice => "{choice.name}=".bytes + system.raw_name_bytes(choice.value) + "\n".bytes
+  )
 }
 
 fn print_choices(choices: [Choice]) {
   claim io.printed() == listing(choices)
 
-  for choice in choices { Console.print("{choice.name}={choice.value}") }
+  // An argument's text has escapes for bytes that aren't UTF-8, and the command got the bytes.
+  for choice in choices {
+    _ = Stdout.write("{choice.name}=".bytes + system.raw_name_bytes(choice.value) + "\n".bytes)
+  }
 }
 
 fn tune(plan: Plan, setup: Setup) -> u8 {
