@@ -96,7 +96,8 @@ fn CommandBench.run_trial(edit self, candidate: Candidate, scene: Str, limit: Du
     checked == scene and identical(bench, old self) and supervisor.run returned :succeeded(_)
   }
 
-  // The first job is the command, under the trial's limits.
+  // The first job is the command for this candidate and scene, under the trial's limits.
+  claim before CommandBench.job(_, tried, used, _) { tried == candidate and used == scene }
   claim before supervisor.run(job) {
     supervisor.run called
       or (job.time_limit == limit and job.memory_ceiling == old @setup.memory_ceiling)
@@ -158,6 +159,10 @@ fn CommandBench.run_job(self, job: supervisor.Job) -> supervisor.Ending {
 
 fn CommandBench.keep_as_reference(edit self, scene: Str) {
   proved require not @references.has(scene)
+  claim before io.rename_new(moved, _, _) {
+    any outputs.unshare(unshared) returned _ { identical(unshared, moved) }
+  }
+
   claim if succeeds {
     any io.rename_new(from, to, _) returned _ {
       identical(from, @out()) and identical(some(to), @reference(scene))
@@ -224,6 +229,7 @@ fn CommandBench.output_problem(self, scene: Str) -> Text? {
 }
 
 fn CommandBench.run_check(self, line: Str, scene: Str, reference: Path) -> Text? {
+  claim before supervisor.run(started) { started.words == ["sh", "-c", line] }
   claim if succeeds {
     last supervisor.run returned ending and (result is none) == (ending is :succeeded(_))
   }

@@ -106,6 +106,11 @@ fn watch(child: exec.Child, started: MonotonicTime, job: Job) -> Ending {
       and after Exec.has_ended returned true { Clock.monotonic called }
   }
 
+  // No wait is allowed more than the time that's left.
+  claim before wait_up_to(_, allowed) {
+    last Clock.monotonic returned now and allowed <= job.time_limit - (now - started)
+  }
+
   // Under a ceiling, it's looked at before each wait, and its peak is read while that's on record.
   claim before memory.Watch.look(watcher) { job.memory_ceiling == watcher.ceiling }
   claim before Exec.wait_without_reaping {
@@ -143,8 +148,12 @@ fn watch(child: exec.Child, started: MonotonicTime, job: Job) -> Ending {
       pause = min(pause - look_time, max(memory_interval, look_time * 20))
     }
 
-    _ = tasks.limit_waits(pause, () => Exec.wait_without_reaping(child))
+    wait_up_to(child, pause)
   }
+}
+
+fn wait_up_to(child: exec.Child, pause: Duration) {
+  _ = tasks.limit_waits(pause, () => Exec.wait_without_reaping(child))
 }
 
 fn judge_exit(child: exec.Child, used: Duration, memory_ceiling: Int?) -> Ending {
