@@ -5,6 +5,10 @@
 - **How clearly must the winner beat the current settings?** The spec doesn't say. It has to be faster by more than a margin, 2% unless the user gives another, in every pass of the final. So on a noisy machine a small real gain may be turned down.
 - **When can a candidate "clearly" not win, if too few others have finished to tell?** Once it has used three times as long as the current settings, unless the user gives another factor. Without this, a first candidate that hangs would never be ended.
 - **Should the output check follow a symbolic link out of the output folder?** It refuses such an output, even with `--check`, since a later trial could overwrite what the reference leads to. That also turns away a command that only links to an input, unless a wrapper removes the link. The tuner could instead copy what the link leads to, but that may be huge, and it would need leave to read any file.
+- **Should a `--check` line have a time limit?** It has none, and nor do the current settings. So a check that hangs on one candidate's broken output holds up the race until it's interrupted. A limit would need an option, since a good check may take longer than the trial.
+- **Should the final cut off a challenger that has already lost its pass?** It's retimed in full, up to the `--slowdown` limit, so that the report shows both times. It could be stopped sooner in the passes where the current settings go first.
+- **Should a trial be run again if the tuner was suspended?** After Ctrl-Z the trial runs on, and is charged for the whole pause. That can put out a good candidate, or with `--passes 1`, let a slower one win.
+- **Should trials run in a control group?** They don't, since that takes privileges. So a spike of a few tens of milliseconds over several processes, or a file in /dev/shm, can pass the memory ceiling, and a command that kills its parent can leave processes running.
 
 ## Rules that must always hold
 1. Candidates in a round are compared on the same scenes.

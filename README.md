@@ -10,7 +10,7 @@ Build it with `stet release -o out/racetune`. This example tunes `sort`, with fo
       --current cache=1M --try cache=8M,32M,256M \
       scene?.txt -- sort --parallel={threads} -S {cache} {scene}
 
-The race is reported on standard error, and the settings to use are printed on standard output, one `NAME=VALUE` to a line. It exits with 0 whether or not they've changed, 1 if the race couldn't be finished, and 2 for a mistake on the command line.
+The race is reported on standard error, and the settings to use are printed on standard output, one `NAME=VALUE` to a line. It exits with 0 whether or not they've changed, 1 if the race couldn't be finished, 2 for a mistake on the command line, and 101 if the settings couldn't be written.
 
 ## The race
 1. **Baseline.** The current settings run on every scene, which gives the reference outputs.
@@ -21,7 +21,7 @@ The race is reported on standard error, and the settings to use are printed on s
 Run it on a machine that's otherwise idle, with scenes that take long enough to stand out from the noise of starting a process.
 
 ## The command
-It's run without a shell. In its words, `{NAME}` is a setting, `{scene}` is the scene, and `{out}` is an empty folder for the output, as in `-o {out}/frame.exr`. With no `{out}`, its standard output is saved in that folder, as `stdout`. To tune a variable, begin with `env OMP_NUM_THREADS={threads}`.
+It's run without a shell. In its words, `{NAME}` is a setting, `{scene}` is the scene, and `{out}` is an empty folder for the output, as in `-o {out}/frame.exr`. With no `{out}`, its standard output is saved in that folder, as `stdout`. With `{out}`, standard output isn't checked. To tune a variable, begin with `env OMP_NUM_THREADS={threads}`.
 
 **The output check.** The folder has to match the reference, byte for byte. If outputs may differ harmlessly, give a shell line that exits with 0 for a good one. It isn't timed, and it gets the two folders and `$SCENE`:
 
@@ -29,13 +29,13 @@ It's run without a shell. In its words, `{NAME}` is a setting, `{scene}` is the 
 
 With either check, a symbolic link in the output has to stay inside the folder.
 
-**The memory ceiling** (`--memory`) is on the resident memory of all of a trial's processes together, with shared pages counted once. That's sampled about every 20 ms, and less often if a sample is slow. So a brief spike that's spread over several processes can be missed, and a trial can overshoot before it's killed. A single process's spike is also caught from the kernel's record of its peak. Swap, GPU memory and work that's handed to a daemon aren't counted.
+**The memory ceiling** (`--memory`) is on the resident memory of all of a trial's processes together, with shared pages counted once. That's sampled about every 20 ms, and less often if a sample is slow. So a brief spike that's spread over several processes can be missed, and a trial can overshoot before it's killed. A single process's spike is also caught from the kernel's record of its peak. Swap, GPU memory, files in memory that aren't mapped, and work that's handed to a daemon aren't counted.
 
 ## What's proved
-**One trial.** These take as given what the clock, the kernel, the memory sampling and the output comparison report.
+**One trial.** These take as given what the clock, the kernel, the process that tracks the trial, the memory sampling and the output comparison report.
 - A trial only counts as finished if its command exited with 0 in time, before it was sent any signal, left no process running, was never seen over the memory ceiling, and passed the output check. One that started is only cut off or rejected for breaking one of those rules.
 - Its time runs from before it's started until after it was seen to end. Under a ceiling, its memory is sampled before each wait, and its peak is asked for when it exits.
-- When it reports, its processes have ended or been sent SIGKILL.
+- When it reports, its tracker has ended or been told to kill its processes. If the tracker itself is killed, as by `kill -9 $PPID`, the trial is rejected but its processes may run on.
 - Its output is checked against the reference that's on record for its own scene, if there is one yet. A scene's first finished trial makes that record, which is never replaced.
 
 **The race.** These hold whatever outcomes the trials report.
@@ -55,8 +55,9 @@ The tuner stops if one of these is broken.
 - A finished trial's time isn't negative, or over its limit.
 
 ## What's only tested
-- Finding a trial's processes in /proc, and adding up their memory. That processes really are gone once they've been stopped.
-- Filling in the command, keeping and comparing the output files, and what a `--check` line is given.
+- Finding a trial's processes in /proc, and adding up their memory. A child that's still in its parent's memory, after vfork, is told by its figures, which a forked one could match while its parent waits for the disk.
+- That a trial is stopped on time, and that its processes really are gone then.
+- Filling in the command, keeping and comparing the output files, finding links that leave the folder, and what a `--check` line is given.
 - That the cutoff tightens as soon as a round's places are filled, and who gets a tie.
 - That a race comes to an end, with a verdict, when nothing goes wrong.
 - The command line, which candidates are sampled, and the report on standard error.
