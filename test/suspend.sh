@@ -1,0 +1,46 @@
+#!/bin/sh
+# Suspends the tuner in the middle of a race, as Ctrl-Z does.
+set -eu
+. "$(dirname "$0")/helpers.sh"
+
+# Counts the runs of a command, and suspends the tuner in the one whose number is $PAUSED.
+cat > count <<'END'
+#!/bin/sh
+echo >> runs
+[ "$(wc -l < runs)" != "$PAUSED" ] || kill -"$SIGNAL" "$(cat tuner)"
+END
+chmod +x count
+
+# tune_with_pause RUN ARGUMENTS...: races to the end, with a pause of two seconds in that run.
+tune_with_pause() {
+  export PAUSED=$1
+  shift
+  rm -f runs
+  : > tuner
+
+  # `timeout` makes a process group that isn't an orphan, so that Linux doesn't drop SIGTSTP.
+  timeout -k 5 40 sh -c 'echo $$ > tuner; exec "$0" "$@"' "$PROGRAM" "$@" > out 2> err &
+  timeout 20 sh -c 'until grep -qs "^State:.T" "/proc/$(cat tuner)/status"; do sleep 0.05; done' \
+    || fail "the tuner wasn't suspended"
+  sleep 2
+  kill -CONT "$(cat tuner)"
+  wait $! || fail "the race ended with exit code $?"
+}
+
+ran() { [ "$(wc -l < runs)" = "$1" ] || fail "expected $1 runs, but got $(wc -l < runs)"; }
+
+# The baseline has two trials. In the final, the third is the challenger's, and then comes the
+# current settings'.
+command='./count; sleep {a}; echo {scene}'
+
+export SIGNAL=TSTP
+tune_with_pause 4 --passes 1 --current a=0.3 --try a=0.6 s -- sh -c "$command"
+recommends a=0.3
+reports 'a=0.3: suspended'
+ran 5
+
+export SIGNAL=STOP
+tune_with_pause 3 --passes 1 --current a=0.5 --try a=0.2 s -- sh -c "$command"
+recommends a=0.2
+reports 'a=0.2: suspended'
+ran 5
