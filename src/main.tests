@@ -1,7 +1,8 @@
 // These tests run the real main on a simulated machine. The scripts in test/ use real processes.
 import exec { Script }
 import sim
-import server/scenarios { CommandResult, run_command }
+import tasks
+import server/scenarios { CommandResult, run_command, start_command }
 
 with scenarios
 
@@ -83,5 +84,28 @@ test "whatever fails, settings with the wrong output aren't recommended" {
       () => run_command(`--current t=1 --try t=4 --passes 1 cave -- render {t} {scene}`)
     )
     expect ran.stdout == "t=1\n" or (ran.stdout == "" and ran.exit_code != 0)
+  })
+}
+
+// The whole race takes about 200 s, and its longest time limit is 60 s.
+type Seconds = Int where 0 <= it <= 200
+data Pause { after: Seconds, length: Seconds }
+type Pauses = List<Pause> where it.size <= 4
+
+test "however it's suspended, a race has the same timings and verdict" (pauses: Pauses) {
+  sim.set_max_delay(0ms)
+  with_farm(() => {
+    undisturbed = run_command(arguments)
+    tuner = start_command(arguments)
+    for pause in pauses {
+      _ = tasks.sleep(1s * pause.after + 1ms)
+      tuner.signal(:stop)
+      _ = tasks.sleep(1s * pause.length + 1ms)
+      tuner.signal(:cont)
+    }
+
+    expect tuner.wait_for_exit(1h) == 0 and tuner.stdout() == undisturbed.stdout
+    expect tuner.stderr().lines().filter(line => not line.contains("suspended"))
+      == undisturbed.stderr.lines()
   })
 }
