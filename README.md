@@ -20,6 +20,8 @@ The race is reported on standard error, and the settings to use are printed on s
 
 Run it on a machine that's otherwise idle, with scenes that take long enough to stand out from the noise of starting a process.
 
+**Suspending it** (Ctrl-Z, or SIGSTOP) doesn't pause the trial, which runs on unwatched and counts for nothing. When the tuner goes on, it ends that trial, reports it as `suspended`, and starts it again with an empty output folder and the same time limit. Earlier trials stand. A pause is known by the SIGCONT that ends it, so any SIGCONT does this. Send SIGSTOP to the tuner alone: sent to its process group just as it starts a command, that can leave the new process stopped, and the race waits until that one gets SIGCONT too.
+
 ## The command
 It's run without a shell. In its words, `{NAME}` is a setting, `{scene}` is the scene, and `{out}` is an empty folder for the output, as in `-o {out}/frame.exr`. With no `{out}`, its standard output is saved in that folder, as `stdout`. With `{out}`, standard output isn't checked. To tune a variable, begin with `env OMP_NUM_THREADS={threads}`.
 
@@ -35,6 +37,7 @@ With either check, a symbolic link in the output has to stay inside the folder.
 **One trial.** These take as given what the clock, the kernel, the process that tracks the trial, the memory sampling and the output comparison report.
 - A trial only counts as finished if its command exited with 0 in time, before it was sent any signal, left no process running, was never seen over the memory ceiling, and passed the output check. One that started is only cut off or rejected for breaking one of those rules.
 - Its time runs from before it's started until after it was seen to end. Under a ceiling, its memory is sampled before each wait, and its peak is asked for when it exits.
+- It only has an outcome if the tuner, asking after it last read the clock, had heard of no pause. Otherwise it makes no reference, and only the same settings, scene and limit can be run in its place. It's only run again after a pause, and never for one during its check.
 - When it reports, its tracker has ended or been told to kill its processes. If the tracker itself is killed, as by `kill -9 $PPID`, the trial is rejected but its processes may run on.
 - Its output is checked against the reference that's on record for its own scene, if there is one yet. A scene's first finished trial makes that record, which is never replaced.
 
@@ -57,6 +60,7 @@ The tuner stops if one of these is broken.
 ## What's only tested
 - Finding a trial's processes in /proc, and adding up their memory. A child that's still in its parent's memory, after vfork, is told by its figures, which a forked one could match while its parent waits for the disk.
 - That a trial is stopped on time, and that its processes really are gone then.
+- That the tuner hears of every pause, and that the race then has the same timings and verdict.
 - Filling in the command, keeping and comparing the output files, finding links that leave the folder, and what a `--check` line is given.
 - That the cutoff tightens as soon as a round's places are filled, and who gets a tie.
 - That a race comes to an end, with a verdict, when nothing goes wrong.

@@ -2,6 +2,7 @@
 import exec
 import io
 import ./outputs
+import ./progress
 import ./space { Candidate }
 import ./supervisor
 import ./template
@@ -29,12 +30,14 @@ pub fn CommandBench.new(setup: Setup, current: Candidate, folder: Path) -> Comma
 
 pub CommandBench is Bench {
   fn run(edit self, candidate: Candidate, scene: Str, limit: Duration) -> Bench.run {
-    // The race gets the outcome of one trial, which is the one that it asked for.
+    // The race gets the outcome of one trial, which is the one that it asked for. That's only run
+    // again after a pause.
     claim before CommandBench.run_trial(_, tried, used, allowed) {
       tried == candidate
         and used == scene
         and allowed == limit
-        and CommandBench.run_trial never called
+        and CommandBench.run_trial never returned _
+        and every CommandBench.run_trial failed e { e is supervisor.Suspended(_) }
     }
 
     claim if result is :ok(reported) {
@@ -43,14 +46,20 @@ pub CommandBench is Bench {
       CommandBench.run_trial failed _
     }
 
-    outcome = @run_trial(candidate, scene, limit) catch e {
-      return match e {
-        supervisor.Interrupted(_) => :canceled
-        io.Error(cause) => :broken("{cause}")
+    loop {
+      outcome = @run_trial(candidate, scene, limit) catch e {
+        return match e {
+          supervisor.Interrupted(_) => :canceled
+          io.Error(cause) => :broken("{cause}")
+          supervisor.Suspended(_) => {
+            progress.say("  {candidate}: suspended on {scene}, so the trial starts again")
+            continue
+          }
+        }
       }
-    }
 
-    :ok(outcome)
+      return :ok(outcome)
+    }
   }
 }
 
@@ -117,6 +126,9 @@ fn CommandBench.run_trial(edit self, candidate: Candidate, scene: Str, limit: Du
       :failed(_) => result is :rejected(_, :failed(_))
     }
   }
+
+  // Once it has been timed, no pause discards it.
+  claim if fails supervisor.Suspended(_) { supervisor.run never returned _ }
 
   io.remove(@log(), durable: false)
   io.remove_tree(@out(), durable: false)
@@ -241,10 +253,14 @@ fn CommandBench.run_check(self, line: Str, scene: Str, reference: Path) -> Text?
   ]
 
   job = supervisor.Job { words: ["sh", "-c", line], output: none, log: @log(), variables }
-  match @run_job(job) {
-    :succeeded(_) => none
-    :failed(detail) => @with_last_message(detail)
-    :out_of_time | :over_memory(_) => panic("a check has no limits")
+  loop {
+    // The trial has been timed by now, so a pause only costs its check.
+    ending = @run_job(job) catch supervisor.Suspended(_) { continue }
+    return match ending {
+      :succeeded(_) => none
+      :failed(detail) => @with_last_message(detail)
+      :out_of_time | :over_memory(_) => panic("a check has no limits")
+    }
   }
 }
 

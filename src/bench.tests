@@ -1,16 +1,20 @@
 // These tests run on a simulated machine, where a fake command's output reaches the disk.
 import exec { Script }
 import file_details
+import sockets { FakeSignals }
 import system
 import tasks
 import server/scenarios
 import ./fakes { named }
 
-with scenarios
+with scenarios, Signals = FakeSignals.new()
 
 fn idle() -> u8 { 0 }
 
-fn with_bench(check: Text?, steps: fn(edit CommandBench) fails io.Error | supervisor.Interrupted) {
+fn with_bench(
+  check: Text?,
+  steps: fn(edit CommandBench) fails io.Error | supervisor.Interrupted | supervisor.Suspended,
+) {
   scenarios.run(idle, autostart: false, () => {
     setup = Setup { command: ["render", `{id}`, `{scene}`], check, memory_ceiling: none }
     var bench = CommandBench(setup, named("old"), "/tmp/race")

@@ -1,5 +1,6 @@
 // Runs one command against the clock and a memory ceiling, and leaves none of its processes behind.
 import exec
+import sockets { SignalQueue }
 import tasks
 import ./memory
 
@@ -17,12 +18,26 @@ pub data Job {
 
 pub data Interrupted {}
 
+// The tuner was suspended while it timed the job, so neither the time nor the ending can be
+// trusted.
+pub data Suspended {}
+
 // How long a command has between SIGTERM and SIGKILL, and its helpers have to follow it out.
 const grace = 1s
 
 const memory_interval = 20ms
 
 pub fn run(job: Job) -> Ending {
+  claim before Signals.open_queue(queued) { queued == [:cont] }
+  claim before supervise(supervised, _) { identical(supervised, job) and supervise never called }
+  claim if succeeds { supervise returned result }
+
+  // SIGSTOP can't be caught, so a pause is known by the SIGCONT that ends it. Each job has a queue
+  // of its own, which leaves out any pause before it.
+  sockets.receive_signals([:cont], resumes => supervise(job, resumes))
+}
+
+fn supervise(job: Job, resumes: SignalQueue) -> Ending {
   // The command is started once, and is watched under the job's own limits from before its start.
   claim before exec.start { Clock.monotonic.calls.size == 1 and exec.start never called }
   claim before watch(child, started, watched) {
@@ -38,6 +53,14 @@ pub fn run(job: Job) -> Ending {
   claim if succeeds {
     watch returned result or (result is :failed(_) and exec.start never returned :started(_))
   }
+
+  // Nothing is reported unless, after the clock was last read, there was still no sign of a pause.
+  claim if succeeds {
+    SignalQueue.next never returned some(_)
+      and after Clock.monotonic returned _ { SignalQueue.next returned none }
+  }
+
+  claim if fails Suspended(_) { SignalQueue.next returned some(_) }
 
   // However the watch ends, the command's whole tree has then ended or been sent SIGKILL.
   claim before exec.start(_, how) { how.group is :tree(_) }
@@ -59,17 +82,24 @@ pub fn run(job: Job) -> Ending {
   child = match exec.start(exec.any_program(job.words[0], job.words[1..]), options) {
     :started(running) => running
     :failed(:canceled) => fail Interrupted {}
-    :failed(cause) => return :failed("couldn't start {job.words[0]}: {cause}")
-    :not_runnable => return :failed("{job.words[0]} isn't a program")
+    :failed(cause) => return confirm(:failed("couldn't start {job.words[0]}: {cause}"), resumes)
+    :not_runnable => return confirm(:failed("{job.words[0]} isn't a program"), resumes)
   }
 
-  ending = watch(child, started, job) catch e {
+  ending = confirm(watch(child, started, job, resumes), resumes) catch e {
     stop(child, grace)
     fail e
   }
 
   // One that's over the ceiling would only grow further while it was given time.
   stop(child, if ending is :over_memory(_) { 0s } else { grace })
+  ending
+}
+
+// An ending only stands if there was no pause before it was seen.
+fn confirm(take ending: Ending, resumes: SignalQueue) -> Ending {
+  if resumes.next(wait: 0s) is not none { fail Suspended {} }
+  if tasks.is_canceled() { fail Interrupted {} }  // The queue then says nothing either way.
   ending
 }
 
@@ -83,7 +113,7 @@ spec fn was_seen_over(ceiling: Int) -> Bool {
 }
 
 // Returns as soon as the ending is known, which may be while the command is still running.
-fn watch(child: exec.Child, started: MonotonicTime, job: Job) -> Ending {
+fn watch(child: exec.Child, started: MonotonicTime, job: Job, resumes: SignalQueue) -> Ending {
   // A command only succeeds if it exited with 0 by itself, in time, and was never seen over the
   // ceiling. It's only turned down for breaking one of those rules.
   claim Exec.signal never called
@@ -107,7 +137,7 @@ fn watch(child: exec.Child, started: MonotonicTime, job: Job) -> Ending {
   }
 
   // No wait is allowed more than the time that's left.
-  claim before wait_up_to(_, allowed) {
+  claim before wait_up_to(_, allowed, _) {
     last Clock.monotonic returned now and allowed <= job.time_limit - (now - started)
   }
 
@@ -148,12 +178,16 @@ fn watch(child: exec.Child, started: MonotonicTime, job: Job) -> Ending {
       pause = min(pause - look_time, max(memory_interval, look_time * 20))
     }
 
-    wait_up_to(child, pause)
+    wait_up_to(child, pause, resumes)
   }
 }
 
-fn wait_up_to(child: exec.Child, pause: Duration) {
-  _ = tasks.limit_waits(pause, () => Exec.wait_without_reaping(child))
+fn wait_up_to(child: exec.Child, pause: Duration, resumes: SignalQueue) {
+  (_, signal) = tasks.limit_waits(pause, () => {
+    tasks.race(() => Exec.wait_without_reaping(child), () => resumes.next())
+  })
+
+  if signal is not none { fail Suspended {} }
 }
 
 fn judge_exit(child: exec.Child, used: Duration, memory_ceiling: Int?) -> Ending {

@@ -1,12 +1,14 @@
 import exec { FakeExec, FakeStreams, Script, Scripts }
 import io
 import sim
+import sockets { FakeSignals }
 import system { FakeDisk }
 import unix { FakeProcess }
 import ./fake_proc { kib, list_trial, set_memory }
 
 with Exec, Scripts = FakeExec.new(),
   Process = FakeProcess.new(),
+  Signals = FakeSignals.new(),
   Net = FakeStreams.new(),
   Fs, Disk, FileInfo, FileControl = FakeDisk.new()
 
@@ -90,4 +92,28 @@ test "a command whose memory can't be watched is stopped, and has no timing" {
   }
 
   expect Exec.signals.has(:term)
+}
+
+test "a command is stopped as soon as the tuner goes on after a pause" {
+  sim.set_max_delay(0ms)
+  Exec.register("render", Script { steps: [:sleep(1h)], ignores_signals: true })
+  started = Clock.monotonic()
+  Signals.after(2s, :cont)
+  expect run(render(each(5s, forever))) fails Suspended {}
+  expect Clock.monotonic() - started == 3s
+  expect Exec.signals.has(:term) and Exec.signals.has(:kill)
+}
+
+test "no ending stands after a pause, even one that's seen without a wait" {
+  Exec.register("render", each(Script {}, Script { code: 3 }, Script { runnable: false }))
+  list_trial("10")
+  set_memory(10, resident: each(1, 101))
+  Signals.scheduled.push(:cont)
+  job = Job {
+    ..render(each(0s, 5s)),
+    words: [each("render", "missing")],
+    memory_ceiling: 100 * kib,
+  }
+
+  expect run(job) fails Suspended {}
 }

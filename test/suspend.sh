@@ -44,3 +44,28 @@ tune_with_pause 3 --passes 1 --current a=0.5 --try a=0.2 s -- sh -c "$command"
 recommends a=0.2
 reports 'a=0.2: suspended'
 ran 5
+
+# The first trial spoils its output, and then either succeeds or won't end. Each of its processes
+# holds the lock, so the next trial fails if one is left.
+cat > render <<'END'
+#!/bin/sh
+exec 9> lock
+flock -n 9 && [ -z "$(ls -A "$3")" ] || exit 1
+echo "$2" > "$3/frame"
+[ ! -e runs ] || exec sleep "$1"
+echo noise | tee "$3/frame" > "$3/extra"
+trap '' TERM
+./count
+[ "$2" = brief ] || setsid --wait sleep 60
+END
+chmod +x render
+for scene in brief endless; do
+  tune_with_pause 1 --passes 1 --current a=0.5 --try a=0 $scene -- ./render {a} {scene} {out}
+  recommends a=0
+done
+
+# A pause in a check leaves its trial standing.
+tune_with_pause 3 --check './count; sleep 0.2' --passes 1 --current a=0.5 --try a=0 \
+  s -- sh -c 'echo {a} >> trials; sleep {a}; echo {scene}'
+recommends a=0
+[ "$(paste -s -d , trials)" = 0.5,0.5,0,0.5 ] || fail "the trials were $(paste -s -d , trials)"
