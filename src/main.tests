@@ -109,3 +109,13 @@ test "however it's suspended, a race has the same timings and verdict" (pauses: 
       == undisturbed.stderr.lines()
   })
 }
+
+test "a check that hangs is given up on after ten minutes" {
+  with_farm(() => {
+    Exec.register("sh", Script { steps: [:sleep(100h)] })
+    tuner = start_command("--check compare " + arguments)
+    expect tuner.wait_for_exit(11m) == 1 and tuner.stdout() == ""
+    expect tuner.stderr()
+      .contains("rejected on cave: failed the output check: timed out after 600s")
+  })
+}
