@@ -9,7 +9,7 @@ import ./template
 import ./trial { Bench, Outcome }
 
 // `check` is a shell line that takes the place of comparing outputs byte for byte.
-pub data Setup { command: List<Text>, check: Text?, memory_ceiling: Int? }
+pub data Setup { command: List<Text>, check: Text?, check_limit: Duration, memory_ceiling: Int? }
 
 // A scene's reference output is that of the first trial to finish on it, which is of the `current`
 // settings. `folder` is a temporary one, which holds the references and the latest trial's files.
@@ -244,6 +244,12 @@ fn CommandBench.run_check(self, line: Str, scene: Str, reference: Path) -> Text?
   claim before supervisor.run(started) { started.words == ["sh", "-c", line] }
   claim if succeeds {
     last supervisor.run returned ending and (result is none) == (ending is :succeeded(_))
+  }
+
+  // Each run has the whole limit, and an output only passes one that ended within it.
+  claim before supervisor.run(started) { started.time_limit == @setup.check_limit }
+  claim if succeeds and result is none {
+    last supervisor.run returned :succeeded(time) and time < @setup.check_limit
   }
 
   variables: List<exec.Variable> = [

@@ -16,7 +16,13 @@ fn with_bench(
   steps: fn(edit CommandBench) fails io.Error | supervisor.Interrupted | supervisor.Suspended,
 ) {
   scenarios.run(idle, autostart: false, () => {
-    setup = Setup { command: ["render", `{id}`, `{scene}`], check, memory_ceiling: none }
+    setup = Setup {
+      command: ["render", `{id}`, `{scene}`],
+      check,
+      check_limit: 1m,
+      memory_ceiling: none,
+    }
+
     var bench = CommandBench(setup, named("old"), "/tmp/race")
     steps(edit bench)
   })

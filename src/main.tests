@@ -78,6 +78,14 @@ test "a mistake on the command line runs nothing" {
   })
 }
 
+test "a wrong --check-limit is a mistake on the command line" {
+  limit = each("0", "-1", "1.5", "5s", "soon")
+  with_farm(() => {
+    ran = run_command(each("--check true --check-limit {limit} ", "--check-limit 5 ") + arguments)
+    expect ran.exit_code == 2 and ran.stdout == "" and ran.stderr.contains("check-limit")
+  })
+}
+
 test "whatever fails, settings with the wrong output aren't recommended" {
   with_farm(() => {
     ran = simulate(

@@ -7,6 +7,8 @@ import ./race { Plan }
 import ./space { Knob }
 import ./template
 
+const default_check_seconds = 600
+
 // Races settings for a command: racetune [options] SCENE... -- COMMAND...
 // In COMMAND, {NAME} is a setting, {scene} is the scene, and {out} is an empty folder for its
 // output.
@@ -15,6 +17,7 @@ pub data Options {
   alternatives: List<(Text, Text)>,  // other values for it, with commas between
   memory: Text?,  // the ceiling on a trial's resident memory, such as 512M or 8G
   check: Text?,  // a shell line that passes or fails $OUT, given $REFERENCE and $SCENE
+  check_limit: Count?,  // how long each run of --check may take (default: 600)
   candidates: Count = 16,  // how many combinations to sample
   seed: Int = 1,  // which sample to draw
   first_scenes: Count = 2,  // how many scenes the first round has
@@ -33,6 +36,7 @@ pub Options is cli.Cli {
   alternatives as "--try NAME=VALUES"
   memory as "--memory SIZE"
   check as "--check LINE"
+  check_limit as "--check-limit SECONDS"
   margin as "--margin PERCENT"
 }
 
@@ -64,10 +68,13 @@ fn Options.demand_mention(self, name: Str) {
 pub fn Options.setup(self) -> Setup {
   if @check is some(line) {
     demand(not line.is_blank(), "an empty --check would pass any output")
+  } else {
+    demand(@check_limit is none, "--check-limit needs a --check")
   }
 
   memory_ceiling = if @memory is some(size) { some(parse_ceiling(size)) } else { none }
-  Setup { command: @command(), check: @check, memory_ceiling }
+  check_limit = Duration.from_seconds(@check_limit else default_check_seconds)
+  Setup { command: @command(), check: @check, check_limit, memory_ceiling }
 }
 
 fn parse_ceiling(size: Str) -> Int {

@@ -44,6 +44,14 @@ test "an empty check is refused" {
     == "an empty --check would pass any output"
 }
 
+test "a check's limit is a whole number of seconds, and needs a check" {
+  end = ` --current t=4 --try t=2 a -- render {t} {scene}`
+  expect parse("--check true" + end).setup().check_limit == 600s
+  expect parse("--check true --check-limit 1" + end).setup().check_limit == 1s
+  expect parse("--check true --check-limit {Int.max_value()}" + end).setup().check_limit >= forever
+  expect complaint("--check-limit " + each("5", "600") + end) == "--check-limit needs a --check"
+}
+
 test "the memory ceiling is a size in powers of 1,024" {
   end = ` --current t=4 --try t=2 a -- render {t} {scene}`
   expect parse("--memory 1.5G" + end).setup().memory_ceiling == 3 << 29
