@@ -5,7 +5,6 @@
 - **How clearly must the winner beat the current settings?** The spec doesn't say. It has to be faster by more than a margin, 2% unless the user gives another, in every pass of the final. So on a noisy machine a small real gain may be turned down.
 - **When can a candidate "clearly" not win, if too few others have finished to tell?** Once it has used three times as long as the current settings, unless the user gives another factor. Without this, a first candidate that hangs would never be ended.
 - **Should the output check follow a symbolic link out of the output folder?** It refuses such an output, even with `--check`, since a later trial could overwrite what the reference leads to. That also turns away a command that only links to an input, unless a wrapper removes the link. The tuner could instead copy what the link leads to, but that may be huge, and it would need leave to read any file.
-- **Should a `--check` line have a time limit?** It has none, and nor do the current settings. So a check that hangs on one candidate's broken output holds up the race until it's interrupted. A limit would need an option, since a good check may take longer than the trial.
 - **Should the final cut off a challenger that has already lost its pass?** It's retimed in full, up to the `--slowdown` limit, so that the report shows both times. It could be stopped sooner in the passes where the current settings go first.
 - **Should trials run in a control group?** They don't, since that takes privileges. So a spike of a few tens of milliseconds over several processes, or a file in /dev/shm, can pass the memory ceiling, and a command that kills its parent can leave processes running.
 
@@ -15,8 +14,9 @@
 3. No candidate is cut off while it could still qualify, and it's the better half that advances.
 4. Settings that fail the output check, go over the memory ceiling or crash can't win.
 5. My current settings stay recommended unless the final comparison beats them.
-6. Only one trial runs at a time, and nothing that it started outlives it.
+6. Only one trial runs at a time, and nothing that a trial or a check started outlives it.
 7. Time for which the tuner was suspended never counts for or against any settings.
+8. An output only passes a check that exited with 0 within its limit.
 
 ## Other rules
 - A tie in a round goes to the candidate that ran first. Later rounds run the fastest first, and reuse no earlier timings.
@@ -32,7 +32,7 @@
 - A trial is rejected if it exits with a code other than 0, dies by a signal, or leaves a process running for over a second after it exits. Its time runs until its last process ends.
 - One process's peak counts against the memory ceiling at once. A total for several has to be over it in two samples in a row.
 - A trial that's cut off gets SIGTERM, and SIGKILL a second later. One that's over the ceiling is killed at once.
-- The current settings have no time limit. A `--check` line has no time limit or memory ceiling.
+- The current settings have no time limit. A `--check` line has no memory ceiling.
 - What's left of a trial or a check after a pause is stopped as a cut-off trial is. A pause that comes while a trial is already being stopped changes nothing.
 - The two sides of the final take turns to go first, and it ends at the first pass that the challenger doesn't win.
 - Commands get no standard input. Sizes are in powers of 1,024.

@@ -25,9 +25,11 @@ Run it on a machine that's otherwise idle, with scenes that take long enough to 
 ## The command
 It's run without a shell. In its words, `{NAME}` is a setting, `{scene}` is the scene, and `{out}` is an empty folder for the output, as in `-o {out}/frame.exr`. With no `{out}`, its standard output is saved in that folder, as `stdout`. With `{out}`, standard output isn't checked. To tune a variable, begin with `env OMP_NUM_THREADS={threads}`.
 
-**The output check.** The folder has to match the reference, byte for byte. If outputs may differ harmlessly, give a shell line that exits with 0 for a good one. It isn't timed, and it gets the two folders and `$SCENE`:
+**The output check.** The folder has to match the reference, byte for byte. If outputs may differ harmlessly, give a shell line that exits with 0 for a good one. Its time is no part of the trial's, and it gets the two folders and `$SCENE`:
 
     --check 'cmp "$REFERENCE/stdout" "$OUT/stdout"'
+
+Each run of that line has 600 seconds (`--check-limit`). Then it's stopped, with all that it started, and the output fails as `timed out`. If the tuner is suspended during a check, the line is stopped and run again with the whole limit, so it should be safe to repeat.
 
 With either check, a symbolic link in the output has to stay inside the folder.
 
@@ -39,6 +41,7 @@ With either check, a symbolic link in the output has to stay inside the folder.
 - Its time runs from before it's started until after it was seen to end. Under a ceiling, its memory is sampled before each wait, and its peak is asked for when it exits.
 - It only has an outcome if the tuner, asking after it last read the clock, had heard of no pause. Otherwise it makes no reference, and only the same settings, scene and limit can be run in its place. It's only run again after a pause, and never for one during its check.
 - When it reports, its tracker has ended or been told to kill its processes. If the tracker itself is killed, as by `kill -9 $PPID`, the trial is rejected but its processes may run on.
+- With `--check`, its output only passes if the line's last run exited with 0 within the check's limit. Each run gets the whole limit, and one in which the tuner heard of a pause decides nothing.
 - Its output is checked against the reference that's on record for its own scene, if there is one yet. A scene's first finished trial makes that record, which is never replaced.
 
 **The race.** These hold whatever outcomes the trials report.
@@ -59,7 +62,7 @@ The tuner stops if one of these is broken.
 
 ## What's only tested
 - Finding a trial's processes in /proc, and adding up their memory. A child that's still in its parent's memory, after vfork, is told by its figures, which a forked one could match while its parent waits for the disk.
-- That a trial is stopped on time, and that its processes really are gone then.
+- That a trial or a check is stopped on time, and that its processes really are gone then.
 - That the tuner hears of every pause, and that the race then has the same timings and verdict.
 - Filling in the command, keeping and comparing the output files, finding links that leave the folder, and what a `--check` line is given.
 - That the cutoff tightens as soon as a round's places are filled, and who gets a tie.

@@ -258,14 +258,22 @@ fn CommandBench.run_check(self, line: Str, scene: Str, reference: Path) -> Text?
     exec.Variable { name: "SCENE", value: scene },
   ]
 
-  job = supervisor.Job { words: ["sh", "-c", line], output: none, log: @log(), variables }
+  job = supervisor.Job {
+    words: ["sh", "-c", line],
+    output: none,
+    log: @log(),
+    variables,
+    time_limit: @setup.check_limit,
+  }
+
   loop {
     // The trial has been timed by now, so a pause only costs its check.
     ending = @run_job(job) catch supervisor.Suspended(_) { continue }
     return match ending {
       :succeeded(_) => none
       :failed(detail) => @with_last_message(detail)
-      :out_of_time | :over_memory(_) => panic("a check has no limits")
+      :out_of_time => "timed out after {@setup.check_limit.seconds()}s"
+      :over_memory(_) => panic("a check has no memory ceiling")
     }
   }
 }

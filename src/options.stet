@@ -17,7 +17,7 @@ pub data Options {
   alternatives: List<(Text, Text)>,  // other values for it, with commas between
   memory: Text?,  // the ceiling on a trial's resident memory, such as 512M or 8G
   check: Text?,  // a shell line that passes or fails $OUT, given $REFERENCE and $SCENE
-  check_limit: Count?,  // how long each run of --check may take (default: 600)
+  check_limit: Count?,  // how long each run of --check may take (600 by default)
   candidates: Count = 16,  // how many combinations to sample
   seed: Int = 1,  // which sample to draw
   first_scenes: Count = 2,  // how many scenes the first round has

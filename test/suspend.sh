@@ -64,8 +64,8 @@ for scene in brief endless; do
   recommends a=0
 done
 
-# A pause in a check leaves its trial standing.
-tune_with_pause 3 --check './count; sleep 0.2' --passes 1 --current a=0.5 --try a=0 \
+# A pause in a check doesn't time it out, and leaves its trial standing.
+tune_with_pause 3 --check-limit 2 --check './count; sleep 0.2' --passes 1 --current a=0.5 --try a=0 \
   s -- sh -c 'echo {a} >> trials; sleep {a}; echo {scene}'
 recommends a=0
 [ "$(paste -s -d , trials)" = 0.5,0.5,0,0.5 ] || fail "the trials were $(paste -s -d , trials)"
