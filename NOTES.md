@@ -37,4 +37,5 @@
 - The two sides of the final take turns to go first, and it ends at the first pass that the challenger doesn't win.
 - Commands get no standard input. Sizes are in powers of 1,024.
 - Outputs are kept in a folder under $TMPDIR, which needs room for one for each scene and one more. It's removed at the end, and after SIGINT, SIGTERM or SIGHUP.
+- `{out}`, `$OUT` and `$REFERENCE` are absolute paths, even if $TMPDIR is relative. Commands inherit $TMPDIR itself as it is.
 - A race that fails or is interrupted prints nothing on standard output.

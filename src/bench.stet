@@ -148,7 +148,7 @@ fn CommandBench.run_trial(edit self, candidate: Candidate, scene: Str, limit: Du
 fn CommandBench.job(self, candidate: Candidate, scene: Str, limit: Duration) -> supervisor.Job {
   var values = Map.of(candidate.choices, choice => (choice.name, choice.value))
   values["scene"] = scene
-  values["out"] = exec.path_argument(@out())
+  values["out"] = absolute(@out())
   supervisor.Job {
     words: template.fill(@setup.command, values),
     output: if template.mentions(@setup.command, "out") { none } else { "{@out()}/stdout" },
@@ -156,6 +156,12 @@ fn CommandBench.job(self, candidate: Candidate, scene: Str, limit: Duration) -> 
     time_limit: limit,
     memory_ceiling: @setup.memory_ceiling,
   }
+}
+
+// $TMPDIR may be relative, and a job may change folder before it uses a path that it's given.
+fn absolute(path: Path) -> Text {
+  written = exec.path_argument(path)
+  if written.starts_with("/") { written } else { io.real_path(path) }
 }
 
 // However a job ends, what it leaves has to be removable.
@@ -253,8 +259,8 @@ fn CommandBench.run_check(self, line: Str, scene: Str, reference: Path) -> Text?
   }
 
   variables: List<exec.Variable> = [
-    exec.Variable { name: "OUT", value: exec.path_argument(@out()) },
-    exec.Variable { name: "REFERENCE", value: exec.path_argument(reference) },
+    exec.Variable { name: "OUT", value: absolute(@out()) },
+    exec.Variable { name: "REFERENCE", value: absolute(reference) },
     exec.Variable { name: "SCENE", value: scene },
   ]
 
