@@ -1,12 +1,7 @@
 # Notes
 
 ## Open questions
-- **What if the current settings themselves go over the memory ceiling, or fail?** Then there's nothing to compare with. The tuner stops with an error and recommends no change. It could instead look for any settings that fit, but the spec only lets a final comparison replace the current ones.
-- **How clearly must the winner beat the current settings?** The spec doesn't say. It has to be faster by more than a margin, 2% unless the user gives another, in every pass of the final. So on a noisy machine a small real gain may be turned down.
-- **When can a candidate "clearly" not win, if too few others have finished to tell?** Once it has used three times as long as the current settings, unless the user gives another factor. Without this, a first candidate that hangs would never be ended.
-- **Should the output check follow a symbolic link out of the output folder?** It refuses such an output, even with `--check`, since a later trial could overwrite what the reference leads to. That also turns away a command that only links to an input, unless a wrapper removes the link. The tuner could instead copy what the link leads to, but that may be huge, and it would need leave to read any file.
-- **Should the final cut off a challenger that has already lost its pass?** It's retimed in full, up to the `--slowdown` limit, so that the report shows both times. It could be stopped sooner in the passes where the current settings go first.
-- **Should trials run in a control group?** They don't, since that takes privileges. So a spike of a few tens of milliseconds over several processes, or a file in /dev/shm, can pass the memory ceiling, and a command that kills its parent can leave processes running.
+None.
 
 ## Rules that must always hold
 1. Candidates in a round are compared on the same scenes.
@@ -20,21 +15,27 @@
 
 ## Other rules
 - A tie in a round goes to the candidate that ran first. Later rounds run the fastest first, and reuse no earlier timings.
+- `--slowdown` gives the cutoff until a round's places are filled.
 - Places in a round stay empty if too few finish. A lone candidate goes straight to the final.
 - Scenes are taken in the order given. Once they're all in use, further rounds use them all again.
 - A setting's current value is always among its choices, but the current combination is never a candidate.
 - The current settings run the first scene twice at the start, so that output which never repeats is reported before any racing.
 - Without `--check`, empty output from the current settings is an error, since any settings would match it.
 - A file in a reference output that's a hard link is copied, so a later trial can't change it.
+- A symbolic link that leaves the output folder fails the check, even with `--check`, and even if it only leads to an input.
 - An absolute symbolic link into the output folder is made relative before the check. One with `..` in it fails the check, as does a link that loops.
 - Permissions aren't compared, and the owner is given full rights to each folder in an output. Without `--check`, a file that can't be read fails the check.
 - A trial fails the output check if it removes its output folder, or puts a file or a link in its place.
 - A trial is rejected if it exits with a code other than 0, dies by a signal, or leaves a process running for over a second after it exits. Its time runs until its last process ends.
 - One process's peak counts against the memory ceiling at once. A total for several has to be over it in two samples in a row.
 - A trial that's cut off gets SIGTERM, and SIGKILL a second later. One that's over the ceiling is killed at once.
-- The current settings have no time limit. A `--check` line has no memory ceiling.
+- Current settings that fail or go over the memory ceiling end the race with exit code 1. They have no time limit.
+- A `--check` line has no memory ceiling.
 - What's left of a trial or a check after a pause is stopped as a cut-off trial is. A pause that comes while a trial is already being stopped changes nothing.
 - The two sides of the final take turns to go first, and it ends at the first pass that the challenger doesn't win.
+- The winner has to beat the margin in every pass, so on a noisy machine a small real gain may be turned down.
+- The final retimes the challenger in full, up to the `--slowdown` limit, even once it has lost the pass.
+- Trials don't run in a control group. So a spike of a few tens of milliseconds over several processes, or a file in /dev/shm, can pass the memory ceiling, and a command that kills its parent can leave processes running.
 - Commands get no standard input. Sizes are in powers of 1,024.
 - Outputs are kept in a folder under $TMPDIR, which needs room for one for each scene and one more. It's removed at the end, and after SIGINT, SIGTERM or SIGHUP.
 - `{out}`, `$OUT` and `$REFERENCE` are absolute paths, even if $TMPDIR is relative. Commands inherit $TMPDIR itself as it is.
