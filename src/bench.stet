@@ -43,7 +43,7 @@ pub CommandBench is Bench {
     claim if result is :ok(reported) {
       CommandBench.run_trial returned reported
     } else {
-      CommandBench.run_trial failed _
+      any CommandBench.run_trial failed e { e is not supervisor.Suspended(_) }
     }
 
     loop {
