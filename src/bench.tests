@@ -7,6 +7,7 @@ import tasks
 import server/scenarios
 import ./fakes { named }
 
+// A wait for the scene's own signals takes too many steps for trials that last an hour.
 with scenarios, Signals = FakeSignals.new()
 
 fn idle() -> u8 { 0 }

@@ -169,21 +169,21 @@ fn watch(child: exec.Child, started: MonotonicTime, job: Job, resumes: SignalQue
     if used >= job.time_limit { return :out_of_time }
     if has_ended { return judge_exit(child, used, job.memory_ceiling) }
 
-    var pause = job.time_limit - used
+    var timeout = job.time_limit - used
     if edit memory_watch is some(watcher) {
       if watcher.look() is some(bytes) { return :over_memory(bytes) }
 
       // A large tree is looked at less often, to leave the machine to the trial.
       look_time = Clock.monotonic() - started - used
-      pause = min(pause - look_time, max(memory_interval, look_time * 20))
+      timeout = min(timeout - look_time, max(memory_interval, look_time * 20))
     }
 
-    wait_up_to(child, pause, resumes)
+    wait_up_to(child, timeout, resumes)
   }
 }
 
-fn wait_up_to(child: exec.Child, pause: Duration, resumes: SignalQueue) {
-  (_, signal) = tasks.limit_waits(pause, () => {
+fn wait_up_to(child: exec.Child, timeout: Duration, resumes: SignalQueue) {
+  (_, signal) = tasks.limit_waits(timeout, () => {
     tasks.race(() => Exec.wait_without_reaping(child), () => resumes.next())
   })
 
