@@ -1,7 +1,9 @@
 # Notes
 
 ## Open questions
-None.
+1. Does the number after `resuming` count the trials of an undecided pass? For now it does, so it matches the rows of `trials.csv`, and the report then says that the pass begins again.
+2. Is it a different race if only the way that `--try` is written changes? For now it isn't, so long as each setting has the same values in the same order. The order of the settings is that of `--current`.
+3. Should a run fail if `trials.csv` can't be written? For now it says so and keeps its exit code, since the table never changes the race.
 
 ## Rules that must always hold
 1. Candidates in a round are compared on the same scenes.
@@ -12,6 +14,8 @@ None.
 6. Only one trial runs at a time, and nothing that a trial or a check started outlives it.
 7. Time for which the tuner was suspended never counts for or against any settings.
 8. An output only passes a check that exited with 0 within its limit.
+9. Stopping a race and carrying it on never counts for or against any settings: the same trial results give the same verdict as in an unbroken race.
+10. A record is only ever used for the race that made it.
 
 ## Other rules
 - A tie in a round goes to the candidate that ran first. Later rounds run the fastest first, and reuse no earlier timings.
@@ -29,7 +33,7 @@ None.
 - A trial is rejected if it exits with a code other than 0, dies by a signal, or leaves a process running for over a second after it exits. Its time runs until its last process ends.
 - One process's peak counts against the memory ceiling at once. A total for several has to be over it in two samples in a row.
 - A trial that's cut off gets SIGTERM, and SIGKILL a second later. One that's over the ceiling is killed at once.
-- Current settings that fail or go over the memory ceiling end the race with exit code 1. They have no time limit.
+- Current settings that fail or go over the memory ceiling end the race with exit code 1. They have no time limit but the budget.
 - A `--check` line has no memory ceiling.
 - What's left of a trial or a check after a pause is stopped as a cut-off trial is. A pause that comes while a trial is already being stopped changes nothing.
 - The two sides of the final take turns to go first, and it ends at the first pass that the challenger doesn't win.
@@ -37,6 +41,14 @@ None.
 - The final retimes the challenger in full, up to the `--slowdown` limit, even once it has lost the pass.
 - Trials don't run in a control group. So a spike of a few tens of milliseconds over several processes, or a file in /dev/shm, can pass the memory ceiling, and a command that kills its parent can leave processes running.
 - Commands get no standard input. Sizes are in powers of 1,024.
-- Outputs are kept in a folder under $TMPDIR, which needs room for one for each scene and one more. It's removed at the end, and after SIGINT, SIGTERM or SIGHUP.
+- Without `--record`, outputs are kept in a folder under $TMPDIR, which needs room for one for each scene and one more. It's removed at the end, and after SIGINT, SIGTERM or SIGHUP.
 - `{out}`, `$OUT` and `$REFERENCE` are absolute paths, even if $TMPDIR is relative. Commands inherit $TMPDIR itself as it is.
 - A race that fails or is interrupted prints nothing on standard output.
+- With `--record`, those paths have their links resolved, so it doesn't matter how the folder is spelled. The latest trial's output is removed at the end of a run, and the references stay.
+- A pass is decided once both sides have finished every scene, or the challenger has been cut off or rejected.
+- A rejection is only recorded if the run isn't stopped in the next 0.2 s, since a shutdown may reach the trial before the tuner.
+- A size is compared with the record's by its value, so `1G` is `1024M`.
+- An unfinished race needs all its recorded references, and a finished one needs none. A reference is gone if any of its files is. Without `--check`, an extra file or one of another size is damage too.
+- A last entry that fails its checksum is taken to be half-written. Any other is damage.
+- A run that carries on reports the race from its start, recorded trials included.
+- `trials.csv` has LF line ends. Its scenes and values are exactly as given, even if a spreadsheet would take one for a formula, and its reasons are worded as in the report.
