@@ -6,7 +6,7 @@ import ./progress
 import ./space { Candidate }
 import ./supervisor
 import ./template
-import ./trial { Bench, Outcome }
+import ./trial { Bench, Outcome, Stage }
 
 // `check` is a shell line that takes the place of comparing outputs byte for byte.
 pub data Setup { command: List<Text>, check: Text?, check_limit: Duration, memory_ceiling: Int? }
@@ -29,6 +29,8 @@ pub fn CommandBench.new(setup: Setup, current: Candidate, folder: Path) -> Comma
 }
 
 pub CommandBench is Bench {
+  fn begin(self, _stage: Stage) {}
+
   fn run(edit self, candidate: Candidate, scene: Str, limit: Duration) -> Bench.run {
     // The race gets the outcome of one trial, which is the one that it asked for. That's only run
     // again after a pause.

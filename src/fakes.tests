@@ -1,6 +1,6 @@
 // A bench that runs no programs, for the tests of the racing rules.
 import ./space { Candidate, Choice }
-import ./trial { Bench, Outcome }
+import ./trial { Bench, Outcome, Stage }
 
 pub fn named(name: Str) -> Candidate { Candidate { choices: [Choice { name: "id", value: name }] } }
 
@@ -15,6 +15,8 @@ pub fn bench(outcomes: List<(Text, Outcome)>) -> FakeBench {
 }
 
 pub FakeBench is Bench {
+  fn begin(self, _stage: Stage) {}
+
   fn run(edit self, candidate: Candidate, scene: Str, limit: Duration) -> Bench.run {
     name = name_of(candidate)
     @trials.push("{name} {scene}")

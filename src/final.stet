@@ -1,7 +1,7 @@
 // The final: the winner of the rounds and the current settings are both timed afresh.
 import ./progress
 import ./space { Candidate }
-import ./trial { Abort, has_always_finished, time_scenes, timing_at }
+import ./trial { Abort, Bench, has_always_finished, time_scenes, timing_at }
 
 pub type Count = Int where 1 <= it
 pub type Percent = Int where 0 <= it <= 99
@@ -114,6 +114,7 @@ pub fn run(
   var passes = List<Pass>()
   for index in 0..terms.passes {
     progress.say("Final, pass {index + 1} of {terms.passes}")
+    Bench.begin(:pass(index + 1))
 
     // They take turns to go first, so that a machine that's warming up doesn't favor one side.
     early = if index % 2 == 1 { some(retime_current(current, scenes)) } else { none }

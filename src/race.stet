@@ -109,6 +109,7 @@ pub fn run(plan: Plan) -> Verdict {
     progress.say(
       "Round {number}: {field.size} candidates on {scene_count.with_noun("scene", "scenes")}"
     )
+    Bench.begin(:round(number))
     limit = total(baseline[..scene_count]) * plan.slowdown
     ranking = round.run(field, plan.scenes[..scene_count], limit)
 
@@ -142,6 +143,7 @@ fn time_baseline(plan: Plan) -> List<Duration> {
   }
 
   progress.say("Current settings: {plan.current}")
+  Bench.begin(:baseline)
   var times = List<Duration>()
   for scene in plan.scenes {
     time = time_current(plan.current, [scene])

@@ -1,6 +1,6 @@
 import random
 import ./fakes { bench, name_of, named }
-import ./trial { Abort, Bench }
+import ./trial { Abort, Bench, Stage }
 
 fn plan_of(candidates: Size, scenes: Size) -> Plan {
   Plan {
@@ -35,6 +35,13 @@ test "the field halves as the scenes grow" {
   expect scenes_run_by("c3") == "0" + "01"
   expect scenes_run_by("c1") == "0" + "01" + "01234"
   expect scenes_run_by("c0") == "0" + "01" + "01234" + "01234" + "01234"
+}
+
+test "the bench is told of each stage" {
+  add_close_field(4)
+  expect winner_of(plan_of(4, 2)) == "c0"
+  expect Bench.begin.calls.map(call => call.args.stage)
+    == [:baseline, :round(1), :round(2), :pass(1), :pass(2)]
 }
 
 test "the runner-up wins if the leader's output is wrong on a late scene" {
@@ -84,6 +91,8 @@ test "nobody is raced if the current settings can't match their own output" {
 type ErraticBench { rng: random.Rng }
 
 ErraticBench is Bench {
+  fn begin(self, _stage: Stage) {}
+
   fn run(edit self, candidate: Candidate, scene: Str, limit: Duration) -> Bench.run {
     if name_of(candidate) == "old" { return :ok(:finished(@rng.between(5, 15) * 1s)) }
     if @rng.chance(0.05) { return :ok(:rejected(scene, :over_memory(1))) }

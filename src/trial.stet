@@ -9,8 +9,12 @@ pub type Outcome =
 
 pub type Fault = over_memory(bytes: Int) | wrong_output(Text) | failed(Text)
 
+// Rounds and the final's passes are numbered from 1.
+pub type Stage = baseline | round(Int) | pass(Int)
+
 // Runs trials. `:broken` means that the tuner itself can't go on, which is no candidate's fault.
 pub port Bench {
+  begin(stage: Stage)  // The trials that follow belong to this stage.
   run(candidate: Candidate, scene: Str, limit: Duration) within forever
     -> ok(Outcome) | broken(Text)
     guarded claim if result is :ok(:finished(time)) { 0s <= time <= limit }
