@@ -3,6 +3,7 @@ import cli
 import settings
 import ./bench { Setup }
 import ./final { Count, Percent }
+import ./identity { Identity }
 import ./race { Plan }
 import ./space { Knob }
 import ./template
@@ -44,6 +45,8 @@ pub Operand is cli.Cli { word as "SCENE", separator as "--" }
 
 pub data Misuse { message: Text }
 
+fn Options.scenes(self) -> List<Text> { words_of(@operands[..@scene_count()]) }
+
 // The command's words, with their placeholders.
 fn Options.command(self) -> List<Text> { words_of(@operands[@scene_count()..]) }
 
@@ -83,7 +86,7 @@ fn parse_ceiling(size: Str) -> Int {
 }
 
 pub fn Options.plan(self) -> Plan {
-  scenes = words_of(@operands[..@scene_count()])
+  scenes = @scenes()
   demand(not scenes.is_empty() and not @command().is_empty(), "expected SCENE... -- COMMAND...")
   @demand_mention("scene")
 
@@ -96,9 +99,24 @@ pub fn Options.plan(self) -> Plan {
     scenes,
     first_scenes: @first_scenes,
     slowdown: @slowdown,
-    terms: final.Terms { passes: @passes, margin: @margin },
+    terms: @terms(),
   }
 }
+
+pub fn Options.identity(self) -> Identity {
+  Identity {
+    scenes: @scenes(),
+    knobs: @knobs(),
+    setup: @setup(),
+    candidates: @candidates,
+    seed: @seed,
+    first_scenes: @first_scenes,
+    slowdown: @slowdown,
+    terms: @terms(),
+  }
+}
+
+fn Options.terms(self) -> final.Terms { final.Terms { passes: @passes, margin: @margin } }
 
 fn Options.knobs(self) -> List<Knob> {
   var others = Map<Text, List<Text>>()

@@ -58,3 +58,51 @@ test "the memory ceiling is a size in powers of 1,024" {
   expect complaint(each("--memory lots", "--memory 0") + end)
     == "--memory has to be a size, such as 512M or 8G"
 }
+
+const recorded_line =
+  `--memory 1G --check true --current t=4 --current u=1 --try t=2,8 a b -- render {t} {u} {scene}`
+
+fn changes_by(before: Str, after: Str) -> List<Text> {
+  recorded = parse(recorded_line).identity()
+  given = parse(recorded_line.replace(before, after)).identity()
+  changes = recorded.changes_to(given)
+  expect changes.is_empty() == (given == recorded)
+  changes
+}
+
+test "another value or order makes a different race, and is named" {
+  (before, after, name) = each(
+    (" a b ", " b a ", "the scenes"),
+    (" a b ", " a b b ", "the scenes"),
+    (`{t} {u}`, `{u} {t}`, "the command"),
+    ("t=4", "t=3", "the settings' --current"),
+    ("t=4 --current u=1", "u=1 --current t=4", "the settings' --current"),
+    ("t=2,8", "t=8,2", "the settings' --try"),
+    ("1G", "2G", "--memory"),
+    ("--memory 1G", "", "--memory"),
+    ("true", "none", "--check"),
+    ("--check true", "", "--check"),
+  )
+
+  expect changes_by(before, after)[0].starts_with("{name} ")
+}
+
+test "each number is part of the race, but spelling out its default changes nothing" {
+  (name, default) = each(
+    ("--check-limit", 600),
+    ("--candidates", 16),
+    ("--seed", 1),
+    ("--first-scenes", 2),
+    ("--slowdown", 3),
+    ("--passes", 3),
+    ("--margin", 2),
+  )
+
+  expect changes_by("1G", "1G {name} 50") == ["{name} changed from {default} to 50"]
+  expect changes_by("1G", "1G {name} {default}") == []
+}
+
+test "the same values make the same race, however they're written" {
+  expect changes_by("1G", "1024M") == []
+  expect changes_by("t=2,8", each("t=2 --try t=8", "t=2,4,8")) == []
+}

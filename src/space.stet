@@ -2,7 +2,7 @@
 import random
 
 // One setting, with each value that it may take. The first is its current value.
-pub type Knob { pub readonly name: Text, values: List<Text> } where values.size > 0
+pub type Knob { pub readonly name: Text, pub readonly values: List<Text> } where values.size > 0
 
 // A value for each setting.
 pub data Candidate { choices: List<Choice> }
