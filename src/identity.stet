@@ -1,4 +1,5 @@
 // What tells one race from another: the command line, with its defaults filled in.
+import bytes { Bytes }
 import ./bench { Setup }
 import ./final { Count, Terms }
 import ./space { Knob }
@@ -13,6 +14,8 @@ pub data Identity {
   slowdown: Count,
   terms: Terms,
 }
+
+pub Identity is Bytes { is_saved = true }
 
 // Describes each way in which `given` differs.
 pub fn Identity.changes_to(self, given: Identity) -> List<Text> {

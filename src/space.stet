@@ -1,12 +1,17 @@
 // The settings that can be tuned, and how candidates are sampled from their combinations.
+import bytes { Bytes }
 import random
 
 // One setting, with each value that it may take. The first is its current value.
 pub type Knob { pub readonly name: Text, pub readonly values: List<Text> } where values.size > 0
 
+pub Knob is Bytes
+
 // A value for each setting.
 pub data Candidate { choices: List<Choice> }
 pub data Choice { name: Text, value: Text }
+
+pub Candidate is Bytes
 
 pub Candidate is Shown {
   fn text(self) -> Text {

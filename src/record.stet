@@ -1,0 +1,110 @@
+// A race's record: a folder with a journal, which has the race's identity and then each trial.
+import bytes { Bytes }
+import file_trees
+import io
+import ./identity { Identity }
+import ./journal { Journal }
+import ./space { Candidate }
+import ./trial { Outcome, Stage }
+
+const journal_name = "racetune.journal"
+
+pub data Trial { stage: Stage, candidate: Candidate, scene: Text, limit: Duration }
+
+pub data Entry { trial: Trial, outcome: Outcome }
+  where if outcome is :finished(time) { 0s <= time <= trial.limit }
+
+pub Entry is Bytes { is_saved = true }
+
+// No other tuner can open the record until this is dropped, or its process dies.
+pub type Record {
+  pub readonly folder: Path,
+  pub readonly identity: Identity,
+  pub readonly entries: List<Entry>,
+  pub readonly is_new: Bool,
+  journal: Journal,
+}
+
+pub type Refusal = not_a_record | different_race(changes: List<Text>) | in_use | damaged(Text)
+
+pub fn Refusal.message(self) -> Text {
+  match self {
+    :not_a_record => "what --record names is not a record, and isn't an empty folder"
+    :different_race(changes) => "the record is of a different race: {changes.join("; ")}"
+    :in_use => "the record is in use by another tuner"
+    :damaged(detail) => "the record is damaged: {detail}"
+  }
+}
+
+pub fn Refusal.exit_code(self) -> u8 {
+  match self {
+    :not_a_record | :different_race(_) => 2
+    :in_use | :damaged(_) => 1
+  }
+}
+
+// Starts a new record if the folder is missing or empty, and otherwise changes nothing.
+pub fn open(folder: Path, given: Identity) -> Record {
+  path: Path = "{folder}/{journal_name}"
+  is_new = not io.exists(path)
+  (log, saved) = {
+    if is_new { start(folder, path, given) }
+    journal.open(path)
+  } catch e {
+    match e {
+      io.Error { reason: :busy | :exists, .. } => fail Refusal.in_use
+      journal.Garbled(garbled) => fail unreadable(garbled.line_number)
+      else => fail e
+    }
+  }
+
+  first = saved.first() else fail unreadable(1)
+  recorded = bytes.try_decode<Identity>(first) else fail unreadable(1)
+  if recorded != given { fail Refusal.different_race(recorded.changes_to(given)) }
+
+  var entries = List<Entry>()
+  for at in 1..saved.size {
+    entries.push(bytes.try_decode<Entry>(saved[at]) else fail unreadable(at + 1))
+  }
+
+  Record { folder, identity: recorded, entries, is_new, journal: log }
+}
+
+fn start(folder: Path, path: Path, race: Identity) {
+  io.make_folders(folder) catch io.Error { reason: :exists | :not_folder, .. } {
+    fail Refusal.not_a_record
+  }
+
+  // Another tuner may have just made the journal, or have been killed while it did.
+  names = io.list_names(folder)
+  if names.has(journal_name) { fail Refusal.in_use }
+  if not names.all(name => file_trees.is_unfinished(name)) { fail Refusal.not_a_record }
+  journal.create(path, bytes.encode(race))
+}
+
+fn unreadable(line_number: Int) -> Refusal {
+  :damaged("line {line_number} of {journal_name} can't be understood")
+}
+
+pub fn Record.add(edit self, entry: Entry) {
+  @journal.add(bytes.encode(entry))
+  @entries.push(entry)
+}
+
+// How many entries stand, which is all but those of a last pass that wasn't decided.
+pub fn Record.standing_count(self) -> Size {
+  latest = @entries.last() else return 0
+  if latest.trial.stage is not :pass(_) or latest.outcome is not :finished(_) {
+    return @entries.size
+  }
+
+  in_pass = @entries.count(entry => entry.trial.stage == latest.trial.stage)
+  if in_pass == 2 * @identity.scenes.size { @entries.size } else { @entries.size - in_pass }
+}
+
+// Removes an undecided pass and a half-written entry, so that more can be added.
+pub fn Record.trim(edit self) {
+  count = @standing_count()
+  @journal.truncate(1 + count)
+  @entries.truncate(count)
+}
