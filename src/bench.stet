@@ -12,12 +12,13 @@ import ./trial { Bench, Outcome, Stage }
 pub data Setup { command: List<Text>, check: Text?, check_limit: Duration, memory_ceiling: Int? }
 
 // A scene's reference output is that of the first trial to finish on it, which is of the `current`
-// settings. `folder` is a temporary one, which holds the references and the latest trial's files.
+// settings. `folder` holds the references and the latest trial's files.
 pub type CommandBench {
   setup: Setup,
   current: Candidate,
   folder: Path,
   references: Map<Text, Size> = Map(),
+  is_lasting: Bool = false,  // Other runs use the same folder.
 }
   // Each scene's reference has a number of its own.
   claim every at, entry in @references.entry_list() { entry.value == at }
@@ -26,6 +27,22 @@ pub fn CommandBench.new(setup: Setup, current: Candidate, folder: Path) -> Comma
   claim result.setup == setup and result.current == current and result.references.is_empty()
 
   CommandBench { setup, current, folder }
+}
+
+// A bench in a folder that lasts from run to run. `finished` has the scene of each trial that has
+// finished there, in order.
+pub fn CommandBench.lasting(
+  setup: Setup,
+  current: Candidate,
+  folder: Path,
+  finished: [Text],
+) -> CommandBench {
+  var references = Map<Text, Size>()
+  for scene in finished {
+    if not references.has(scene) { references[scene] = references.size }
+  }
+
+  CommandBench { setup, current, folder, references, is_lasting: true }
 }
 
 pub CommandBench is Bench {
@@ -69,7 +86,7 @@ pub CommandBench is Bench {
 fn CommandBench.out(self) -> Path { "{@folder}/out" }
 fn CommandBench.log(self) -> Path { "{@folder}/log" }
 
-fn CommandBench.reference(self, scene: Str) -> Path? {
+pub fn CommandBench.reference(self, scene: Str) -> Path? {
   claim if @references.get(scene) is some(number) {
     identical(result, some(reference_path(@folder, number)))
   } else {
@@ -80,6 +97,20 @@ fn CommandBench.reference(self, scene: Str) -> Path? {
 }
 
 fn reference_path(folder: Path, number: Size) -> Path { "{folder}/reference-{number}" }
+
+// Removes the latest trial's files, and any reference from a trial that didn't count.
+pub fn CommandBench.clear_leftovers(self) {
+  var leftovers: List<Path> = [@out(), @log()]
+  for name in io.list_names(@folder) {
+    number = name.strip_prefix("reference-")?.to_int() else continue
+    if number >= @references.size { leftovers.push("{@folder}/{name}") }
+  }
+
+  for path in leftovers {
+    outputs.unlock_folders(path)
+    io.remove_tree(path, durable: false)
+  }
+}
 
 fn CommandBench.run_trial(edit self, candidate: Candidate, scene: Str, limit: Duration) -> Outcome {
   // race.run proves that it asks for trials in this order.
@@ -150,7 +181,7 @@ fn CommandBench.run_trial(edit self, candidate: Candidate, scene: Str, limit: Du
 fn CommandBench.job(self, candidate: Candidate, scene: Str, limit: Duration) -> supervisor.Job {
   var values = Map.of(candidate.choices, choice => (choice.name, choice.value))
   values["scene"] = scene
-  values["out"] = absolute(@out())
+  values["out"] = @absolute(@out())
   supervisor.Job {
     words: template.fill(@setup.command, values),
     output: if template.mentions(@setup.command, "out") { none } else { "{@out()}/stdout" },
@@ -160,10 +191,11 @@ fn CommandBench.job(self, candidate: Candidate, scene: Str, limit: Duration) -> 
   }
 }
 
-// $TMPDIR may be relative, and a job may change folder before it uses a path that it's given.
-fn absolute(path: Path) -> Text {
+// $TMPDIR may be relative, and a job may change folder before it uses a path that it's given. A
+// lasting folder's is always resolved, so that {out} is the same however each run spells it.
+fn CommandBench.absolute(self, path: Path) -> Text {
   written = exec.path_argument(path)
-  if written.starts_with("/") { written } else { io.real_path(path) }
+  if written.starts_with("/") and not @is_lasting { written } else { io.real_path(path) }
 }
 
 // However a job ends, what it leaves has to be removable.
@@ -261,8 +293,8 @@ fn CommandBench.run_check(self, line: Str, scene: Str, reference: Path) -> Text?
   }
 
   variables: List<exec.Variable> = [
-    exec.Variable { name: "OUT", value: absolute(@out()) },
-    exec.Variable { name: "REFERENCE", value: absolute(reference) },
+    exec.Variable { name: "OUT", value: @absolute(@out()) },
+    exec.Variable { name: "REFERENCE", value: @absolute(reference) },
     exec.Variable { name: "SCENE", value: scene },
   ]
 

@@ -89,6 +89,37 @@ test "each trial starts with an empty output folder" {
   })
 }
 
+test "a later run has the references of the trials that counted, and clears away the rest" {
+  with_bench(check: none, (edit first) => {
+    for scene in ["cave", "city", "reef", "cave"] {
+      expect first.render("old", scene, scene) is :finished(_)
+    }
+
+    file_details.chmod(first.out(), 0)
+    var later =
+      CommandBench.lasting(first.setup, named("old"), "/tmp/race", ["cave", "city", "cave"])
+    later.clear_leftovers()
+    expect io.list_names("/tmp/race") == ["reference-0", "reference-1"]
+    expect later.render("old", "reef", "another picture") is :finished(_)
+    expect later.render("new", "city", "city") is :finished(_)
+    expect later.render("new", "cave", "city") is :rejected(_, :wrong_output(_))
+  })
+}
+
+test "a lasting folder's paths don't depend on how it's spelled" {
+  with_bench(check: "compare", (edit first) => {
+    Exec.register("sh", Script {}, ["-c", "compare"])
+    expect first.render("old", "cave", "picture") is :finished(_)
+    file_details.make_symlink("race", "/tmp/link")
+    folder = system.any_path(each("/tmp/link", "/tmp/race/", "../tmp/race"))
+    var later = CommandBench.lasting(first.setup, named("old"), folder, ["cave"])
+    expect later.render("new", "cave", "picture") is :finished(_)
+    check = Exec.start_settings.last() else panic("nothing was run")
+    expect check.env.map(variable => "{variable.value}")
+      == ["/tmp/race/out", "/tmp/race/reference-0", "cave"]
+  })
+}
+
 // Runs a trial on one scene, with `write` standing in for what the command does to the disk.
 fn CommandBench.render_by(
   edit self,
