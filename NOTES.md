@@ -46,7 +46,7 @@
 - A race that fails or is interrupted prints nothing on standard output.
 - With `--record`, those paths have their links resolved, so it doesn't matter how the folder is spelled. The latest trial's output is removed at the end of a run, and the references stay.
 - A pass is decided once both sides have finished every scene, or the challenger has been cut off or rejected.
-- A rejection is only recorded if the run isn't stopped in the next 0.2 s, since a shutdown may reach the trial before the tuner.
+- A shutdown may reach a trial before the tuner, so a rejection is only recorded if no signal stops the run in the next 0.2 s. A finished trial waits a hundredth of its time, up to the same.
 - A size is compared with the record's by its value, so `1G` is `1024M`.
 - An unfinished race needs all its recorded references, and a finished one needs none. A reference is gone if any of its files is. Without `--check`, an extra file or one of another size is damage too.
 - A last entry that fails its checksum is taken to be half-written. Any other is damage.

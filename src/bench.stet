@@ -15,7 +15,7 @@ pub data Setup { command: List<Text>, check: Text?, check_limit: Duration, memor
 // settings. `folder` holds the references and the latest trial's files.
 pub type CommandBench {
   setup: Setup,
-  current: Candidate,
+  pub readonly current: Candidate,
   folder: Path,
   references: Map<Text, Size> = Map(),
   is_lasting: Bool = false,  // Other runs use the same folder.
@@ -48,7 +48,7 @@ pub fn CommandBench.lasting(
 pub CommandBench is Bench {
   fn begin(self, _stage: Stage) {}
 
-  fn run(edit self, candidate: Candidate, scene: Str, limit: Duration) -> Bench.run {
+  pub fn run(edit self, candidate: Candidate, scene: Str, limit: Duration) -> Bench.run {
     // The race gets the outcome of one trial, which is the one that it asked for. That's only run
     // again after a pause.
     claim before CommandBench.run_trial(_, tried, used, allowed) {

@@ -6,9 +6,12 @@ import io
 import sockets
 import system
 import ./bench { CommandBench, Setup }
+import ./identity { Identity }
 import ./options { Options }
 import ./progress
 import ./race { Plan }
+import ./record { Refusal }
+import ./recorder { Recorder }
 import ./space { Candidate, Choice, are_distinct }
 import ./supervisor
 import ./trial { Abort, Bench }
@@ -36,6 +39,31 @@ fn recommend(plan: Plan) -> Candidate {
   }
 }
 
+data Recording { folder: Path, identity: Identity }
+
+fn recommend_on_record(plan: Plan, recording: Recording) -> Candidate {
+  proved require are_distinct(plan.candidates)
+
+  kept = record.open(recording.folder, recording.identity)
+  if not kept.is_new {
+    trials = kept.entries.size.with_noun("recorded trial", "recorded trials")
+    progress.say("The race is resuming, with {trials}.")
+  }
+
+  var keeper = Recorder(kept)
+  recommended = {
+    settings = with Bench = edit keeper { recommend(plan) }
+    keeper.confirm_end()
+    settings
+  } catch e {
+    keeper.close()
+    fail e
+  }
+
+  keeper.close()
+  recommended
+}
+
 spec fn listing(choices: [Choice]) -> [u8] {
   choices.flat_map(
     choice => "{choice.name}=".bytes + system.raw_name_bytes(choice.value) + "\n".bytes
@@ -51,7 +79,7 @@ fn print_choices(choices: [Choice]) {
   }
 }
 
-fn tune(plan: Plan, setup: Setup) -> u8 {
+fn tune(plan: Plan, setup: Setup, recording: Recording?) -> u8 {
   proved require are_distinct(plan.candidates)
 
   claim before CommandBench.new(used, current, _) { used == setup and current == plan.current }
@@ -61,15 +89,23 @@ fn tune(plan: Plan, setup: Setup) -> u8 {
   claim if result == 0 {
     last recommend returned settings and io.printed() == listing(settings.choices)
   } else {
-    io.with_temp_folder failed _ and io.printed() == ""
+    (io.with_temp_folder failed _ or recommend_on_record failed _) and io.printed() == ""
   }
 
-  recommended = io.with_temp_folder(folder => {
-    with Bench = CommandBench(setup, plan.current, folder) { recommend(plan) }
+  recommended = (if recording is some(wanted) {
+    recommend_on_record(plan, wanted)
+  } else {
+    io.with_temp_folder(folder => {
+      with Bench = CommandBench(setup, plan.current, folder) { recommend(plan) }
+    })
   }) catch e {
     reason = match e {
       Abort(abort) => abort.reason
       io.Error(cause) => "{cause}"
+      Refusal(refusal) => {
+        progress.say("racetune: {refusal.message()}")
+        return refusal.exit_code()
+      }
     }
 
     progress.say("racetune: {reason}")
@@ -83,13 +119,16 @@ fn tune(plan: Plan, setup: Setup) -> u8 {
 
 fn main() -> u8 {
   given = cli.read<Options>("racetune") catch e { return cli.report(e) }
-  (plan, setup) = (given.plan(), given.setup()) catch misuse {
+  (plan, setup, raced) = (given.plan(), given.setup(), given.identity()) catch misuse {
     progress.say("racetune: {misuse.message}")
     return 2
   }
 
+  recording = given.record.map(folder => Recording { folder: folder.path(), identity: raced })
+
   // A signal cancels the race, which then stops its trial and removes its files.
-  (exit_code, received) = sockets.until_signal([:int, :term, :hup], 30s, () => tune(plan, setup))
+  (exit_code, received) =
+    sockets.until_signal([:int, :term, :hup], 30s, () => tune(plan, setup, recording))
   if received is some(signal) { Signals.exit_with_signal(signal) }
   exit_code
 }

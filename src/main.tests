@@ -2,7 +2,7 @@
 import exec { Script }
 import sim
 import tasks
-import server/scenarios { CommandResult, run_command, start_command }
+import server/scenarios { CommandResult, main_host, power_loss, run_command, start_command }
 
 with scenarios
 
@@ -125,5 +125,138 @@ test "a check that hangs is given up on after ten minutes" {
     expect tuner.wait_for_exit(11m) == 1 and tuner.stdout() == ""
     expect tuner.stderr()
       .contains("rejected on cave: failed the output check: timed out after 600s")
+  })
+}
+
+const recorded = "--record r " + arguments
+
+fn files() -> Map<Text, List<u8>> { main_host().edit_disk(disk => copy disk.files) }
+
+// The report, without what it says about carrying on.
+fn race_report(ran: CommandResult) -> List<Text> {
+  ran.stderr.lines()
+    .filter(line => not line.contains("resuming") and not line.contains("begins again"))
+    .map(line => copy line)
+}
+
+test "a finished race runs nothing, and prints the same settings again" {
+  with_farm(() => {
+    first = run_command(recorded)
+    expect first.stdout == "t=2\n" and not first.stderr.contains("resuming")
+    expect Exec.calls.size == 20
+
+    again = run_command(recorded)
+    expect again == CommandResult {
+      stdout: "t=2\n",
+      stderr: "The race is resuming, with 20 recorded trials.\n" + first.stderr,
+    }
+
+    expect Exec.calls.size == 20
+  })
+}
+
+type Stopper = sigterm | sigkill | power_cut
+type Moments = Int where 0 <= it <= 120_000
+data Stop { after_ms: Moments, by: Stopper }
+type Stops = List<Stop> where it.size <= 5
+
+test "however it's stopped, a race has the same timings and verdict" (stops: Stops) {
+  sim.set_max_delay(0ms)
+  with_farm(() => {
+    unbroken = run_command(arguments)
+    for stop in stops {
+      tuner = start_command(recorded)
+      _ = tasks.sleep(1ms * stop.after_ms)
+      match stop.by {
+        :sigterm => tuner.signal(:term)
+        :sigkill => tuner.signal(:kill)
+        :power_cut => power_loss()
+      }
+
+      expect tuner.wait_for_exit(1m) is not none
+    }
+
+    ran = run_command(recorded)
+    expect ran.exit_code == 0 and ran.stdout == unbroken.stdout
+    expect race_report(ran) == race_report(unbroken)
+  })
+}
+
+test "whenever it's killed or loses power, the next run finishes the race" {
+  sim.set_max_delay(0ms)
+  line = `--current t=1 --try t=2,4 --passes 1 cave -- render {t} {scene}`
+  with_farm(() => {
+    unbroken = run_command(line)
+    _ = simulate(only: [:crash, :power_loss], () => run_command("--record r " + line))
+    ran = run_command("--record r " + line)
+    expect ran.stdout == "t=2\n" and race_report(ran) == race_report(unbroken)
+  })
+}
+
+// Has the next starts with this many threads take these times, where none is a failure.
+fn renders_next(threads: Str, times: [Duration?]) {
+  for time in times {
+    script = if time is some(taken) {
+      Script { steps: [:sleep(taken), :stdout("picture")] }
+    } else {
+      Script { code: 1, steps: [:stderr("no licence")] }
+    }
+
+    Exec.register_once("render", script, [threads])
+  }
+}
+
+test "rejected current settings are tried again, in a pass that begins again" {
+  line = `--record r --current t=1 --try t=2 --passes 1 cave -- render {t} {scene}`
+  with_farm(() => {
+    renders_next("1", [10s, 10s, none])
+    failed = run_command(line)
+    expect failed.exit_code == 1 and failed.stdout == "" and failed.stderr.contains("no licence")
+
+    renders("2", 20s)
+    ran = run_command(line)
+    expect ran.stdout == "t=1\n" and ran.stderr.contains("resuming, with 3 recorded trials")
+    expect Exec.calls.map(words => words[1]) == ["1", "1", "2", "1", "2", "1"]
+  })
+}
+
+test "of two tuners that start together, one races and the other is refused at once" {
+  with_farm(() => {
+    runs = simulate(only: [], () => tasks.map_index(2, _ => run_command(recorded)))
+    expect runs.has(CommandResult {
+      exit_code: 1,
+      stderr: "racetune: the record is in use by another tuner\n",
+    })
+
+    expect runs.any(ran => ran.stdout == "t=2\n") and Exec.calls.size == 20
+  })
+}
+
+test "a refusal runs nothing, and changes nothing" {
+  (options, message) = each(
+    ("--record r --margin 5", "different race: --margin changed from 2 to 5"),
+    ("--record r/reference-0", "not a record"),
+  )
+
+  with_farm(() => {
+    renders_next("1", [10s, none])
+    expect run_command(recorded).exit_code == 1
+    before = files()
+    ran = run_command("{options} {arguments}")
+    expect ran.exit_code == 2 and ran.stdout == "" and ran.stderr.contains(message)
+    expect Exec.calls.size == 2 and files() == before
+  })
+}
+
+test "a trial that can't be saved ends the run, and is run again by the next" {
+  with_farm(() => {
+    tuner = start_command(recorded)
+    _ = tasks.sleep(25s)
+    scenarios.set_disk_fault(:error_after(0))
+    expect tuner.wait_for_exit(1m) == 1 and tuner.stdout() == "" and Exec.calls.size == 3
+    expect tuner.stderr().contains("the record couldn't be saved")
+
+    scenarios.set_disk_fault(:ok)
+    expect run_command(recorded).stdout == "t=2\n" and Exec.calls.size == 21
   })
 }

@@ -25,6 +25,7 @@ pub data Options {
   slowdown: Count = 3,  // give up on a candidate at N times the current settings' time
   passes: Count = 3,  // how many times the final compares the two
   margin: Percent = 2,  // the winner has to save more than this in every pass
+  record: cli.File?,  // keep the race in this folder, or carry on the one that's there
   operands: List<Operand>,
 }
 
@@ -39,6 +40,7 @@ pub Options is cli.Cli {
   check as "--check LINE"
   check_limit as "--check-limit SECONDS"
   margin as "--margin PERCENT"
+  record as "--record DIR"
 }
 
 pub Operand is cli.Cli { word as "SCENE", separator as "--" }

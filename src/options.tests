@@ -1,4 +1,10 @@
-fn parse(line: Str) -> Options { cli.parse<Options>("racetune", line.words().list()) }
+import system { FakeEnv }
+
+fn parse(line: Str) -> Options {
+  with Env = FakeEnv { arguments: line.words().map(word => copy word) } {
+    cli.read<Options>("racetune")
+  }
+}
 
 fn complaint(line: Str) -> Text {
   options = parse(line)
@@ -103,6 +109,6 @@ test "each number is part of the race, but spelling out its default changes noth
 }
 
 test "the same values make the same race, however they're written" {
-  expect changes_by("1G", "1024M") == []
+  expect changes_by("1G", each("1024M", "1G --record r")) == []
   expect changes_by("t=2,8", each("t=2 --try t=8", "t=2,4,8")) == []
 }

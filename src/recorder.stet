@@ -1,0 +1,118 @@
+// The bench for a race that has a record. A race depends on nothing but its plan and its trials'
+// outcomes, so it's carried on by running it from its start, with the recorded ones as answers.
+import io
+import tasks
+import ./bench { CommandBench }
+import ./progress
+import ./record { Entry, Record, Refusal, Trial }
+import ./space { Candidate }
+import ./trial { Bench, Outcome, Stage }
+
+// The folder isn't changed until a trial has to be run, since the record may yet be refused.
+type Phase = replaying | running | refused
+
+pub type Recorder {
+  record: Record,
+  bench: CommandBench,
+  standing: Size,  // How many of the entries are to be replayed.
+  replayed: Size = 0,
+  stage: Stage = :baseline,
+  phase: Phase = :replaying,
+}
+
+pub fn Recorder.new(take kept: Record) -> Recorder {
+  finished =
+    kept.entries.filter(entry => entry.outcome is :finished(_)).map(entry => entry.trial.scene)
+  current = space.current(kept.identity.knobs)
+  Recorder {
+    bench: CommandBench.lasting(kept.identity.setup, current, kept.folder, finished),
+    standing: kept.standing_count(),
+    record: kept,
+  }
+}
+
+pub Recorder is Bench {
+  fn begin(edit self, stage: Stage) { @stage = stage }
+
+  fn run(edit self, candidate: Candidate, scene: Str, limit: Duration) -> Bench.run {
+    wanted = Trial { stage: @stage, candidate, scene, limit }
+    {
+      if @replayed < @standing { return :ok(@replay(wanted)) }
+      if @phase is :replaying { @take_over() }
+      @run_and_save(wanted)
+    } catch e {
+      match e {
+        Refusal(refusal) => :broken(refusal.message())
+        io.Error { reason: :canceled, .. } => :canceled
+        io.Error(cause) => :broken("the record couldn't be saved: {cause}")
+      }
+    }
+  }
+}
+
+fn Recorder.replay(edit self, wanted: Trial) -> Outcome {
+  entry = @record.entries[@replayed]
+  if entry.trial != wanted {
+    fail @refuse("trial {@replayed + 1} isn't the one that's due")
+  }
+
+  @replayed += 1
+  entry.outcome
+}
+
+fn Recorder.refuse(edit self, detail: Str) -> Refusal {
+  @phase = :refused
+  :damaged(detail)
+}
+
+// Clears away what the last run left unfinished.
+fn Recorder.take_over(edit self) {
+  @phase = :running
+  if @standing < @record.entries.size { progress.say("  It wasn't decided, so it begins again") }
+  @record.trim()
+  @bench.clear_leftovers()
+}
+
+fn Recorder.run_and_save(edit self, wanted: Trial) -> Bench.run {
+  is_first = @bench.reference(wanted.scene) is none
+  answer = @bench.run(wanted.candidate, wanted.scene, wanted.limit)
+  :ok(outcome) = answer else return answer
+
+  _ = tasks.sleep(settling_time(outcome))
+  if tasks.is_canceled() { return :canceled }
+
+  // This ends the run, and the next one tries them again.
+  if wanted.candidate == @bench.current and outcome is :rejected(_, _) { return answer }
+
+  // A reference has to be on the disk before the entry that vouches for it.
+  if is_first and @bench.reference(wanted.scene) is some(reference) {
+    io.sync_tree(reference)
+    io.sync_parent(reference)
+  }
+
+  @record.add(Entry { trial: wanted, outcome })
+  answer
+}
+
+// A shutdown may reach a trial just before the tuner, and a trial that it ended mustn't be saved.
+// Most such trials are rejected, so one that finished only waits if that costs next to nothing.
+table settling_time(outcome: Outcome) -> Duration {
+  :rejected(_, _) => 200ms
+  :finished(time) => min(time / 100, 200ms)
+  :cut_off        => 0s
+}
+
+// A race that's decided has used all its entries.
+pub fn Recorder.confirm_end(edit self) {
+  if @phase is :replaying and @replayed < @record.entries.size {
+    fail @refuse("it goes on after the race is decided")
+  }
+}
+
+// Tidies the folder, however the run has ended.
+pub fn Recorder.close(self) {
+  if @phase is :refused { return }
+  tasks.uncanceled(forever, () => {
+    @bench.clear_leftovers() catch e { progress.say("racetune: files were left behind: {e}") }
+  })
+}
