@@ -1,10 +1,26 @@
 // A bench that runs no programs, for the tests of the racing rules.
-import ./space { Candidate, Choice }
+import ./bench { Setup }
+import ./final { Terms }
+import ./identity { Identity }
+import ./space { Candidate, Choice, Knob }
 import ./trial { Bench, Outcome, Stage }
 
 pub fn named(name: Str) -> Candidate { Candidate { choices: [Choice { name: "id", value: name }] } }
 
 pub fn name_of(candidate: Candidate) -> Text { candidate.choices[0].value }
+
+pub fn two_scenes() -> Identity {
+  Identity {
+    scenes: ["cave", "city"],
+    knobs: [Knob("id", "old", ["new"])],
+    setup: Setup { command: ["render"], check: none, check_limit: 1m, memory_ceiling: none },
+    candidates: 16,
+    seed: 1,
+    first_scenes: 2,
+    slowdown: 3,
+    terms: Terms { passes: 3, margin: 2 },
+  }
+}
 
 // `outcomes` has what each trial would come to with no time limit. A key is a candidate's name, as
 // in "a", or a name and a scene, as in "a cave", which takes precedence.

@@ -2,7 +2,9 @@
 import exec { Script }
 import sim
 import tasks
-import server/scenarios { CommandResult, main_host, power_loss, run_command, start_command }
+import server/scenarios {
+  CommandResult, main_host, power_loss, remove_file, run_command, start_command,
+}
 
 with scenarios
 
@@ -258,5 +260,25 @@ test "a trial that can't be saved ends the run, and is run again by the next" {
 
     scenarios.set_disk_fault(:ok)
     expect run_command(recorded).stdout == "t=2\n" and Exec.calls.size == 21
+  })
+}
+
+test "a record is damaged if a reference is gone, and even its undecided pass is left as it was" {
+  with_farm(() => {
+    renders_next("1", [10s, 10s, 10s, none])
+    expect run_command(recorded).stderr.contains("Final, pass 1")
+    remove_file(each("r/reference-0/stdout", "r/reference-1/stdout"))
+    (before, starts) = (files(), Exec.calls.size)
+    ran = run_command(recorded)
+    expect ran.exit_code == 1 and ran.stdout == "" and ran.stderr.contains("damaged")
+    expect Exec.calls.size == starts and files() == before
+  })
+}
+
+test "a finished race needs no references" {
+  with_farm(() => {
+    expect run_command(recorded).stdout == "t=2\n"
+    remove_file("r/reference-0/stdout")
+    expect run_command(recorded).stdout == "t=2\n"
   })
 }

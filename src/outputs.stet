@@ -41,6 +41,31 @@ pub fn is_empty(folder: Path) -> Bool {
   not listing(io.Folder.open_to_read(folder)).any((_, stat) => stat.kind is :file and stat.size > 0)
 }
 
+// A name in an output, with its size if it's a file.
+pub data Part { name: Text, size: Int? }
+
+pub fn parts(folder: Path) -> List<Part> {
+  listing(io.Folder.open_to_read(folder))
+    .map((name, stat) => Part { name, size: if stat.kind is :file { stat.size } else { none } })
+}
+
+// Describes the first of a folder's `expected` parts that's gone. If it has to be exact, then a
+// part that's extra or of another size counts too.
+pub fn damage(folder: Path, expected: [Part], is_exact: Bool) -> Text? {
+  if not is_folder(folder) { return "its folder is gone" }
+  var unmatched = Map.of(parts(folder), found => (found.name, found))
+  for wanted in expected {
+    found = unmatched.swap_remove(wanted.name) else return "{wanted.name} is gone"
+    if is_exact and found != wanted { return "{wanted.name} has changed" }
+  }
+
+  if is_exact {
+    unmatched.keys().first().map(name => "{name} has been added")
+  } else {
+    none
+  }
+}
+
 // Lets the owner list and change every folder at or below `path`, so that it can be checked and
 // removed. Files are left alone, since one may be a hard link to a file of the user's.
 pub fn unlock_folders(path: Path) {

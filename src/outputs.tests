@@ -79,3 +79,17 @@ test "a link can't loop, or depend on where its folder is" {
   target = each("latest", "layers/up/../b", "../a/layers", "/here/ab", "/here/a/layers/../layers")
   expect stray_with(target) == "latest"
 }
+
+test "a part that's gone is damage, and so is any other change to an exact folder's parts" {
+  save_in_both("frame", "pixels")
+  expected = parts("a")
+  expect damage("b", expected, is_exact: true) is none
+
+  (name, complaint) = each(("frame", "has changed"), ("notes", "has been added"))
+  io.save("b/layers/{name}", "")
+  expect damage("b", expected, is_exact: true) == "layers/{name} {complaint}"
+  expect damage("b", expected, is_exact: false) is none
+
+  io.remove("b/layers/frame")
+  expect damage("b", expected, is_exact: each(true, false)) == "layers/frame is gone"
+}

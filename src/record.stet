@@ -4,6 +4,7 @@ import file_trees
 import io
 import ./identity { Identity }
 import ./journal { Journal }
+import ./outputs { Part }
 import ./space { Candidate }
 import ./trial { Outcome, Stage }
 
@@ -11,8 +12,9 @@ const journal_name = "racetune.journal"
 
 pub data Trial { stage: Stage, candidate: Candidate, scene: Text, limit: Duration }
 
-pub data Entry { trial: Trial, outcome: Outcome }
-  where if outcome is :finished(time) { 0s <= time <= trial.limit }
+// `reference` lists the trial's output, if that became its scene's reference.
+pub data Entry { trial: Trial, outcome: Outcome, reference: List<Part>? = none }
+  where if outcome is :finished(time) { 0s <= time <= trial.limit } else { reference is none }
 
 pub Entry is Bytes { is_saved = true }
 

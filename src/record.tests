@@ -1,23 +1,7 @@
 import system { FakeDisk }
-import ./bench { Setup }
-import ./fakes { named }
-import ./final { Terms }
-import ./space { Knob }
+import ./fakes { named, two_scenes }
 
 with Fs, Disk, FileInfo, FileControl = FakeDisk.new()
-
-fn two_scenes() -> Identity {
-  Identity {
-    scenes: ["cave", "city"],
-    knobs: [Knob("id", "old", ["new"])],
-    setup: Setup { command: ["render"], check: none, check_limit: 1m, memory_ceiling: none },
-    candidates: 16,
-    seed: 1,
-    first_scenes: 2,
-    slowdown: 3,
-    terms: Terms { passes: 3, margin: 2 },
-  }
-}
 
 fn entry_of(stage: Stage, outcome: Outcome = :finished(1234567us)) -> Entry {
   Entry { trial: Trial { stage, candidate: named("new"), scene: "cave", limit: forever }, outcome }

@@ -3,6 +3,7 @@
 import io
 import tasks
 import ./bench { CommandBench }
+import ./outputs { Part }
 import ./progress
 import ./record { Entry, Record, Refusal, Trial }
 import ./space { Candidate }
@@ -65,8 +66,22 @@ fn Recorder.refuse(edit self, detail: Str) -> Refusal {
   :damaged(detail)
 }
 
+// A reference that has lost a part would have good outputs rejected, and that would be recorded.
+fn Recorder.confirm_references(edit self) {
+  is_exact = @record.identity.setup.check is none  // The user's check may keep files in one.
+  for entry in @record.entries {
+    expected = entry.reference else continue
+    scene = entry.trial.scene
+    path = @bench.reference(scene) else panic("a scene that was finished has a reference")
+    if outputs.damage(path, expected, is_exact) is some(detail) {
+      fail @refuse("in the reference for {scene}, {detail}")
+    }
+  }
+}
+
 // Clears away what the last run left unfinished.
 fn Recorder.take_over(edit self) {
+  @confirm_references()
   @phase = :running
   if @standing < @record.entries.size { progress.say("  It wasn't decided, so it begins again") }
   @record.trim()
@@ -84,14 +99,16 @@ fn Recorder.run_and_save(edit self, wanted: Trial) -> Bench.run {
   // This ends the run, and the next one tries them again.
   if wanted.candidate == @bench.current and outcome is :rejected(_, _) { return answer }
 
-  // A reference has to be on the disk before the entry that vouches for it.
-  if is_first and @bench.reference(wanted.scene) is some(reference) {
-    io.sync_tree(reference)
-    io.sync_parent(reference)
-  }
-
-  @record.add(Entry { trial: wanted, outcome })
+  made = if is_first { @bench.reference(wanted.scene) } else { none }
+  @record.add(Entry { trial: wanted, outcome, reference: made.map(path => save_reference(path)) })
   answer
+}
+
+// A reference has to be on the disk before the entry that lists it.
+fn save_reference(path: Path) -> List<Part> {
+  io.sync_tree(path)
+  io.sync_parent(path)
+  outputs.parts(path)
 }
 
 // A shutdown may reach a trial just before the tuner, and a trial that it ended mustn't be saved.

@@ -1,0 +1,46 @@
+// These tests forge records that no run of this build would write. main.tests has the real ones.
+import exec
+import server/scenarios
+import ./fakes { named, two_scenes }
+
+with scenarios
+
+fn idle() -> u8 { 0 }
+
+const due = Trial { stage: :round(1), candidate: named("new"), scene: "cave", limit: 5s }
+
+fn recorder_with(recorded: Trial) -> Recorder {
+  var kept = record.open("/tmp/r", two_scenes())
+  kept.add(Entry { trial: recorded, outcome: :cut_off })
+  Recorder(kept)
+}
+
+test "an entry only answers for its own stage, settings, scene and limit" {
+  recorded = each(
+    due,
+    Trial { ..due, stage: :round(2) },
+    Trial { ..due, candidate: named("other") },
+    Trial { ..due, scene: "city" },
+    Trial { ..due, limit: 4s },
+  )
+
+  scenarios.run(idle, autostart: false, () => {
+    var keeper = recorder_with(recorded)
+    keeper.begin(due.stage)
+    answer = keeper.run(due.candidate, due.scene, due.limit)
+    if recorded == due {
+      expect answer == :ok(:cut_off)
+    } else {
+      expect answer == :broken("the record is damaged: trial 1 isn't the one that's due")
+    }
+
+    expect Exec.calls == []
+  })
+}
+
+test "an entry that the race has no use for is damage" {
+  scenarios.run(idle, autostart: false, () => {
+    var keeper = recorder_with(due)
+    expect keeper.confirm_end() fails Refusal.damaged(_)
+  })
+}
