@@ -14,7 +14,7 @@ import ./record { Refusal }
 import ./recorder { Recorder }
 import ./space { Candidate, Choice, are_distinct }
 import ./supervisor
-import ./trial { Abort, Bench }
+import ./trial { Abort, Bench, OutOfBudget }
 
 // Every process is run under the supervisor's rules.
 claim never uses programs except [supervisor.run]
@@ -39,7 +39,12 @@ fn recommend(plan: Plan) -> Candidate {
   }
 }
 
-data Recording { folder: Path, identity: Identity }
+data Recording { folder: Path, identity: Identity, deadline: MonotonicTime }
+
+fn recording_for(given: Options, started: MonotonicTime) -> Recording? {
+  deadline = started + given.time_budget()
+  Recording { folder: (try given.record).path(), identity: given.identity(), deadline }
+}
 
 fn recommend_on_record(plan: Plan, recording: Recording) -> Candidate {
   proved require are_distinct(plan.candidates)
@@ -50,7 +55,7 @@ fn recommend_on_record(plan: Plan, recording: Recording) -> Candidate {
     progress.say("The race is resuming, with {trials}.")
   }
 
-  var keeper = Recorder(kept)
+  var keeper = Recorder(kept, recording.deadline)
   recommended = {
     settings = with Bench = edit keeper { recommend(plan) }
     keeper.confirm_end()
@@ -102,6 +107,10 @@ fn tune(plan: Plan, setup: Setup, recording: Recording?) -> u8 {
     reason = match e {
       Abort(abort) => abort.reason
       io.Error(cause) => "{cause}"
+      OutOfBudget(_) => {
+        progress.say("racetune: the budget is spent. The same command line carries the race on.")
+        return 3
+      }
       Refusal(refusal) => {
         progress.say("racetune: {refusal.message()}")
         return refusal.exit_code()
@@ -118,13 +127,16 @@ fn tune(plan: Plan, setup: Setup, recording: Recording?) -> u8 {
 }
 
 fn main() -> u8 {
+  started = Clock.monotonic()
   given = cli.read<Options>("racetune") catch e { return cli.report(e) }
-  (plan, setup, raced) = (given.plan(), given.setup(), given.identity()) catch misuse {
+  (plan, setup, recording) = (
+    given.plan(),
+    given.setup(),
+    recording_for(given, started),
+  ) catch misuse {
     progress.say("racetune: {misuse.message}")
     return 2
   }
-
-  recording = given.record.map(folder => Recording { folder: folder.path(), identity: raced })
 
   // A signal cancels the race, which then stops its trial and removes its files.
   (exit_code, received) =

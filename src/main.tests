@@ -157,7 +157,7 @@ test "a finished race runs nothing, and prints the same settings again" {
   })
 }
 
-type Stopper = sigterm | sigkill | power_cut
+type Stopper = sigterm | sigkill | power_cut | budget
 type Moments = Int where 0 <= it <= 120_000
 data Stop { after_ms: Moments, by: Stopper }
 type Stops = List<Stop> where it.size <= 5
@@ -167,12 +167,14 @@ test "however it's stopped, a race has the same timings and verdict" (stops: Sto
   with_farm(() => {
     unbroken = run_command(arguments)
     for stop in stops {
-      tuner = start_command(recorded)
+      budget = if stop.by is :budget { "--budget {stop.after_ms / 1000 + 1} " } else { "" }
+      tuner = start_command(budget + recorded)
       _ = tasks.sleep(1ms * stop.after_ms)
       match stop.by {
         :sigterm => tuner.signal(:term)
         :sigkill => tuner.signal(:kill)
         :power_cut => power_loss()
+        :budget => {}
       }
 
       expect tuner.wait_for_exit(1m) is not none
@@ -280,5 +282,62 @@ test "a finished race needs no references" {
     expect run_command(recorded).stdout == "t=2\n"
     remove_file("r/reference-0/stdout")
     expect run_command(recorded).stdout == "t=2\n"
+  })
+}
+
+test "a wrong --budget is a mistake on the command line" {
+  budget = each("0", "-1", "1.5", "5s", "soon")
+  with_farm(() => {
+    ran = run_command(each("--record r --budget {budget} ", "--budget 60 ") + arguments)
+    expect ran.exit_code == 2 and ran.stdout == "" and ran.stderr.contains("--budget")
+    expect Exec.calls == [] and files().is_empty()
+  })
+}
+
+test "the budget stops a trial or its check as a cutoff does, and that trial isn't recorded" {
+  sim.set_max_delay(0ms)
+  with_farm(() => {
+    Exec.register(each("render", "sh"), Script { steps: [:sleep(1h)], ignores_signals: true }, [
+      "1",
+    ])
+    line = "--budget 30 --check 1 " + recorded
+    started = Clock.monotonic()
+    ran = run_command(line)
+    expect ran.exit_code == 3 and ran.stdout == "" and ran.stderr.contains("budget")
+    expect (Clock.monotonic() - started).seconds() == 31
+    expect Exec.signals.first() == :term and Exec.signals.has(:kill)
+    expect run_command(line).stderr.contains("resuming, with 0 recorded trials")
+  })
+}
+
+test "a suspension counts against the budget, and nothing starts after it" {
+  with_farm(() => {
+    tuner = start_command("--budget 30 " + recorded)
+    _ = tasks.sleep(5s)
+    tuner.signal(:stop)
+    _ = tasks.sleep(each(26s, 1h))
+    tuner.signal(:cont)
+    expect tuner.wait_for_exit(2s) == 3 and Exec.calls.size == 1
+    expect tuner.stderr().lines().filter(line => not line.contains("suspended")) == [
+      "Current settings: t=1",
+      "racetune: the budget is spent. The same command line carries the race on.",
+    ]
+  })
+}
+
+test "a race that's decided ends as usual, though the budget is spent while it's read" {
+  with_farm(() => {
+    expect run_command("--budget {Int.max_value()} " + recorded).stdout == "t=2\n"
+    scenarios.set_disk_fault(:slow(2s))
+    ran = run_command("--budget 1 " + recorded)
+    expect ran.exit_code == 0 and ran.stdout == "t=2\n"
+  })
+}
+
+test "a budget has to fit a whole pass" {
+  line = `--record r --current t=1 --try t=2 cave -- render {t} {scene}`
+  with_farm(() => {
+    for _ in 0..8 { expect run_command("--budget 15 " + line).exit_code == 3 }
+    for code in [3, 3, 0] { expect run_command("--budget 17 " + line).exit_code == code }
   })
 }

@@ -26,6 +26,7 @@ pub data Options {
   passes: Count = 3,  // how many times the final compares the two
   margin: Percent = 2,  // the winner has to save more than this in every pass
   record: cli.File?,  // keep the race in this folder, or carry on the one that's there
+  budget: Count?,  // stop after this long, with exit code 3 (needs --record)
   operands: List<Operand>,
 }
 
@@ -41,6 +42,7 @@ pub Options is cli.Cli {
   check_limit as "--check-limit SECONDS"
   margin as "--margin PERCENT"
   record as "--record DIR"
+  budget as "--budget SECONDS"
 }
 
 pub Operand is cli.Cli { word as "SCENE", separator as "--" }
@@ -85,6 +87,12 @@ pub fn Options.setup(self) -> Setup {
 fn parse_ceiling(size: Str) -> Int {
   if settings.SizeBase.binary.parse_size(size) is some(bytes) and bytes > 0 { return bytes }
   fail Misuse { message: "--memory has to be a size, such as 512M or 8G" }
+}
+
+pub fn Options.time_budget(self) -> Duration {
+  seconds = @budget else return forever
+  demand(@record is not none, "--budget needs a --record")
+  Duration.from_seconds(seconds)
 }
 
 pub fn Options.plan(self) -> Plan {

@@ -109,6 +109,6 @@ test "each number is part of the race, but spelling out its default changes noth
 }
 
 test "the same values make the same race, however they're written" {
-  expect changes_by("1G", each("1024M", "1G --record r")) == []
+  expect changes_by("1G", each("1024M", "1G --record r --budget 5")) == []
   expect changes_by("t=2,8", each("t=2 --try t=8", "t=2,4,8")) == []
 }

@@ -2,6 +2,7 @@
 import file_details
 import io
 import system
+import tasks
 
 const chunk_size = 1 << 18
 
@@ -154,6 +155,7 @@ fn have_same_bytes(left: io.File, right: io.File) -> Bool {
   size = left.size()
   if right.size() != size { return false }
   for at in 0..size by chunk_size {
+    if not tasks.yield_now() { fail right.error(:canceled) }
     count = min(chunk_size, size - at)
     if left.read_exact(at, count) != right.read_exact(at, count) { return false }
   }

@@ -15,18 +15,20 @@ type Phase = replaying | running | refused
 pub type Recorder {
   record: Record,
   bench: CommandBench,
-  standing: Size,  // How many of the entries are to be replayed.
+  deadline: MonotonicTime,  // When the budget is spent.
+  standing: Size,           // How many of the entries are to be replayed.
   replayed: Size = 0,
   stage: Stage = :baseline,
   phase: Phase = :replaying,
 }
 
-pub fn Recorder.new(take kept: Record) -> Recorder {
+pub fn Recorder.new(take kept: Record, deadline: MonotonicTime) -> Recorder {
   finished =
     kept.entries.filter(entry => entry.outcome is :finished(_)).map(entry => entry.trial.scene)
   current = space.current(kept.identity.knobs)
   Recorder {
     bench: CommandBench.lasting(kept.identity.setup, current, kept.folder, finished),
+    deadline,
     standing: kept.standing_count(),
     record: kept,
   }
@@ -90,7 +92,14 @@ fn Recorder.take_over(edit self) {
 
 fn Recorder.run_and_save(edit self, wanted: Trial) -> Bench.run {
   is_first = @bench.reference(wanted.scene) is none
-  answer = @bench.run(wanted.candidate, wanted.scene, wanted.limit)
+  (answer, was_stopped) = tasks.limit_waits(@deadline - Clock.monotonic(), () => {
+    (@bench.run(wanted.candidate, wanted.scene, wanted.limit), tasks.is_canceled())
+  })
+
+  if was_stopped {
+    return if tasks.is_canceled() { :canceled } else { :out_of_budget }
+  }
+
   :ok(outcome) = answer else return answer
 
   _ = tasks.sleep(settling_time(outcome))

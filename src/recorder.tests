@@ -12,7 +12,7 @@ const due = Trial { stage: :round(1), candidate: named("new"), scene: "cave", li
 fn recorder_with(recorded: Trial) -> Recorder {
   var kept = record.open("/tmp/r", two_scenes())
   kept.add(Entry { trial: recorded, outcome: :cut_off })
-  Recorder(kept)
+  Recorder(kept, MonotonicTime.distant_future())
 }
 
 test "an entry only answers for its own stage, settings, scene and limit" {

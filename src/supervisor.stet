@@ -78,6 +78,7 @@ fn supervise(job: Job, resumes: SignalQueue) -> Ending {
     group: :tree(grace),
   }
 
+  if tasks.is_canceled() { fail Interrupted {} }
   started = Clock.monotonic()
   child = match exec.start(exec.any_program(job.words[0], job.words[1..]), options) {
     :started(running) => running

@@ -45,6 +45,12 @@ test "an interruption stops the command, and isn't taken for a cutoff" {
   expect Exec.signals.has(:term)
 }
 
+test "nothing is started once the run's time is up" {
+  Exec.register("render", Script {})
+  expect tasks.limit_waits(0s, () => run(render(5s))) fails Interrupted {}
+  expect Exec.calls == []
+}
+
 test "a peak that no look saw is caught at the exit" {
   Exec.register("render", Script { resource_usage: (0, 0, 1000) })
   expect run(Job { ..render(5s), memory_ceiling: 999 }) == :over_memory(1000)

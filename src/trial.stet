@@ -16,12 +16,15 @@ pub type Stage = baseline | round(Int) | pass(Int)
 pub port Bench {
   begin(stage: Stage)  // The trials that follow belong to this stage.
   run(candidate: Candidate, scene: Str, limit: Duration) within forever
-    -> ok(Outcome) | broken(Text)
+    -> ok(Outcome) | broken(Text) | out_of_budget
     guarded claim if result is :ok(:finished(time)) { 0s <= time <= limit }
 }
 
 // Ends the whole race, with no change recommended.
 pub data Abort { reason: Text }
+
+// Ends this run, and leaves the race for another to carry on.
+pub data OutOfBudget {}
 
 // A trial that was cut off has used at least its limit.
 spec fn micros_used() -> Int {
@@ -72,6 +75,7 @@ pub fn time_scenes(candidate: Candidate, scenes: [Text], allowance: Duration) ->
       :ok(:finished(time)) => used += time
       :ok(unfinished) => return unfinished
       :broken(reason) => fail Abort { reason }
+      :out_of_budget => fail OutOfBudget {}
       :canceled | :timed_out | :malformed => fail Abort { reason: "interrupted" }
     }
   }
