@@ -3,7 +3,8 @@ import exec { Script }
 import sim
 import tasks
 import server/scenarios {
-  CommandResult, main_host, power_loss, remove_file, run_command, start_command,
+  CommandResult, main_host, power_loss, read_file, remove_file, write_file, run_command,
+  start_command,
 }
 
 with scenarios
@@ -165,7 +166,7 @@ type Stops = List<Stop> where it.size <= 5
 test "however it's stopped, a race has the same timings and verdict" (stops: Stops) {
   sim.set_max_delay(0ms)
   with_farm(() => {
-    unbroken = run_command(arguments)
+    unbroken = run_command("--record whole " + arguments)
     for stop in stops {
       budget = if stop.by is :budget { "--budget {stop.after_ms / 1000 + 1} " } else { "" }
       tuner = start_command(budget + recorded)
@@ -183,6 +184,7 @@ test "however it's stopped, a race has the same timings and verdict" (stops: Sto
     ran = run_command(recorded)
     expect ran.exit_code == 0 and ran.stdout == unbroken.stdout
     expect race_report(ran) == race_report(unbroken)
+    expect read_file("r/trials.csv") == read_file("whole/trials.csv")
   })
 }
 
@@ -339,5 +341,62 @@ test "a budget has to fit a whole pass" {
   with_farm(() => {
     for _ in 0..8 { expect run_command("--budget 15 " + line).exit_code == 3 }
     for code in [3, 3, 0] { expect run_command("--budget 17 " + line).exit_code == code }
+  })
+}
+
+test "the table has each recorded trial, until its pass begins again, whatever is done to it" {
+  sim.set_max_delay(0ms)
+  line = "--record r --current t=1 --current o=-O2 --try t=2,8,16 --passes 1 "
+    + `cave -- render {t} {o} {scene}`
+  rounds = """
+    stage,scene,t,o,outcome,seconds,reason
+    baseline,cave,1,-O2,finished,10.000,
+    baseline,cave,1,-O2,finished,10.000,
+    round 1,cave,8,-O2,cut off,,
+    round 1,cave,2,-O2,finished,6.000,
+    round 1,cave,16,-O2,rejected,,exit code 3 (too many threads)
+
+    """
+  with_farm(() => {
+    renders_next("1", [10s, 10s, none])
+    expect run_command(line).exit_code == 1
+    expect read_file("r/trials.csv") == rounds + "final 1,cave,2,-O2,finished,6.000,\n"
+
+    renders("2", 7s)
+    for _ in 0..2 {
+      if each(true, false) { remove_file("r/trials.csv") } else { write_file("r/trials.csv", "x") }
+      expect run_command(line).stdout == "t=2\no=-O2\n"
+      expect read_file("r/trials.csv")
+        == rounds + "final 1,cave,2,-O2,finished,7.000,\nfinal 1,cave,1,-O2,finished,10.000,\n"
+    }
+  })
+}
+
+test "the table is written after a signal, and when the budget is spent" {
+  sim.set_max_delay(0ms)
+  with_farm(() => {
+    tuner = start_command("--budget 16 " + recorded)
+    _ = tasks.sleep(15s)
+    if each(true, false) { tuner.signal(each(:int, :term, :hup)) }
+    expect tuner.wait_for_exit(1m) is not none
+    expect read_file("r/trials.csv")
+      == "stage,scene,t,outcome,seconds,reason\nbaseline,cave,1,finished,10.000,\n"
+  })
+}
+
+test "a trial that a shutdown ends just before the tuner isn't recorded" {
+  with_farm(() => {
+    renders_next("1", [10s, 10s, 10s])
+    Exec.register_once(
+      "render",
+      Script { code: each(0, 143), steps: [:stdout("picture"), :sleep(20s)] },
+      ["8"],
+    )
+    sim.set_max_delay(0ms)
+    tuner = start_command(recorded)
+    _ = tasks.sleep(50.4s)  // The fourth trial ended 0.1 s ago.
+    tuner.signal(each(:term, :kill))
+    expect tuner.wait_for_exit(1m) is not none and not Exec.signals.has(:term)
+    expect run_command(recorded).stderr.contains("resuming, with 3 recorded trials")
   })
 }

@@ -7,6 +7,7 @@ import ./outputs { Part }
 import ./progress
 import ./record { Entry, Record, Refusal, Trial }
 import ./space { Candidate }
+import ./spreadsheet
 import ./trial { Bench, Outcome, Stage }
 
 // The folder isn't changed until a trial has to be run, since the record may yet be refused.
@@ -135,10 +136,11 @@ pub fn Recorder.confirm_end(edit self) {
   }
 }
 
-// Tidies the folder, however the run has ended.
+// Tidies the folder and writes its table, however the run has ended.
 pub fn Recorder.close(self) {
   if @phase is :refused { return }
   tasks.uncanceled(forever, () => {
     @bench.clear_leftovers() catch e { progress.say("racetune: files were left behind: {e}") }
+    spreadsheet.save(@record) catch e { progress.say("racetune: the table wasn't written: {e}") }
   })
 }
