@@ -73,8 +73,11 @@ pub fn open(folder: Path, given: Identity) -> Record {
 }
 
 fn start(folder: Path, path: Path, race: Identity) {
-  io.make_folders(folder) catch io.Error { reason: :exists | :not_folder, .. } {
-    fail Refusal.not_a_record
+  io.make_folders(folder) catch e {
+    // What's there may be a file, or a link that leads nowhere.
+    is_taken = e.reason is :exists | :not_folder or (e.reason is :missing and io.exists(folder))
+    if is_taken { fail Refusal.not_a_record }
+    fail e
   }
 
   // Another tuner may have just made the journal, or have been killed while it did.

@@ -1,0 +1,50 @@
+#!/bin/sh
+# Stops a recorded race with each signal, in a trial and in a check, and carries it on.
+set -eu
+. "$(dirname "$0")/helpers.sh"
+
+# If the file `signal` is there, this sends it to the tuner, and ends as $ENDING says.
+cat > interrupt <<'END'
+[ -e signal ] || exit 0
+signal=$(cat signal)
+rm signal
+kill -"$signal" "$(cat tuner)"
+eval "$ENDING"
+END
+
+# Each process of a trial holds the lock, so the next trial fails if one is left.
+cat > render <<'END'
+exec 9> lock
+flock -n 9 && [ -z "$(ls -A "$3")" ] || exit 1
+echo "$2" > "$3/frame"
+[ "$1 $PLACE" != "0 trial" ] || sh interrupt || exit
+sleep "$1"
+END
+
+set -- --record r --passes 1 --current a=0.5 --try a=0 \
+  --check '[ "$PLACE" != check ] || sh interrupt' cave -- sh render {a} {scene} {out}
+
+export PLACE ENDING
+for PLACE in trial check; do
+  for signal in 1 2 15 9; do
+    for ENDING in 'exit 0' 'exit 1' 'sleep 60'; do
+      echo $signal > signal
+      code=0
+      env --default-signal sh -c 'echo $$ > tuner; exec "$0" "$@"' "$PROGRAM" "$@" > out 2> err \
+        || code=$?
+      [ $code = $((128 + signal)) ] || fail "signal $signal gave exit code $code"
+      recommends ''
+      [ "$(wc -l < r/trials.csv)" = 3 ] || fail "a trial was recorded after signal $signal"
+    done
+  done
+done
+
+# Signal 0 does nothing, and this trial starts a second tuner on the same folder.
+echo 0 > signal
+PLACE=trial
+ENDING='"$PROGRAM" --record r --current a=1 --try a=2 s -- echo {a} {scene} 2> second; echo $? >> second'
+tune 0 "$@"
+recommends a=0
+reports 'resuming, with 2 '
+[ "$(paste -s -d ' ' second)" = 'racetune: the record is in use by another tuner 1' ] \
+  || fail "the second tuner said: $(cat second)"
