@@ -47,6 +47,7 @@
 - With `--record`, those paths have their links resolved, so it doesn't matter how the folder is spelled. The latest trial's output is removed at the end of a run, and the references stay.
 - A pass is decided once both sides have finished every scene, or the challenger has been cut off or rejected.
 - A shutdown may reach a trial before the tuner, so a rejection is only recorded if no signal stops the run in the next 0.2 s. A finished trial waits a hundredth of its time, up to the same.
+- After `kill -9`, the next run waits up to 5 s for the killed trial's processes to let go of their standard error. That can only be seen on a local disk.
 - A size is compared with the record's by its value, so `1G` is `1024M`.
 - An unfinished race needs all its recorded references, and a finished one needs none. A reference is gone if any of its files is. Without `--check`, an extra file or one of another size is damage too.
 - A last entry that fails its checksum is taken to be half-written. Any other is damage.

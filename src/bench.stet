@@ -1,6 +1,7 @@
 // The real bench, which runs the user's command and checks its output.
 import exec
 import io
+import tasks
 import ./outputs
 import ./progress
 import ./space { Candidate }
@@ -97,6 +98,15 @@ pub fn CommandBench.reference(self, scene: Str) -> Path? {
 }
 
 fn reference_path(folder: Path, number: Size) -> Path { "{folder}/reference-{number}" }
+
+// A killed tuner's trial is killed too, but a large process takes a while to die, and keeps its
+// memory and its locks until then. It also keeps the log open.
+pub fn CommandBench.wait_for_earlier_job(self, limit: Duration) {
+  give_up = Clock.monotonic() + limit
+  while io.is_open_for_writing(@log()) == true and Clock.monotonic() < give_up {
+    if tasks.sleep(10ms) is not :woke { return }
+  }
+}
 
 // Removes the latest trial's files, and any reference from a trial that didn't count.
 pub fn CommandBench.clear_leftovers(self) {

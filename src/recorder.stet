@@ -10,6 +10,9 @@ import ./space { Candidate }
 import ./spreadsheet
 import ./trial { Bench, Outcome, Stage }
 
+// A process that has outlived a killed tuner by this long has got away, and isn't waited for.
+const earlier_job_limit = 5s
+
 // The folder isn't changed until a trial has to be run, since the record may yet be refused.
 type Phase = replaying | running | refused
 
@@ -88,6 +91,7 @@ fn Recorder.take_over(edit self) {
   @phase = :running
   if @standing < @record.entries.size { progress.say("  It wasn't decided, so it begins again") }
   @record.trim()
+  @bench.wait_for_earlier_job(min(earlier_job_limit, @deadline - Clock.monotonic()))
   @bench.clear_leftovers()
 }
 

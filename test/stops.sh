@@ -3,7 +3,7 @@
 set -eu
 . "$(dirname "$0")/helpers.sh"
 
-# If the file `signal` is there, this sends it to the tuner, and ends as $ENDING says.
+# If the file `signal` is there, this sends it to the tuner, and ends as $ENDING says. 0 is none.
 cat > interrupt <<'END'
 [ -e signal ] || exit 0
 signal=$(cat signal)
@@ -21,6 +21,18 @@ echo "$2" > "$3/frame"
 sleep "$1"
 END
 
+# stopped_by SIGNAL ARGUMENTS...: expects the run to end by it, with only the baseline on record.
+stopped_by() {
+  expected_code=$((128 + $1))
+  shift
+  code=0
+  env --default-signal sh -c 'echo $$ > tuner; exec "$0" "$@"' "$PROGRAM" "$@" > out 2> err \
+    || code=$?
+  [ $code = $expected_code ] || fail "expected exit code $expected_code, but got $code"
+  recommends ''
+  [ "$(wc -l < r/trials.csv)" = 3 ] || fail "a trial that was under way was recorded"
+}
+
 set -- --record r --passes 1 --current a=0.5 --try a=0 \
   --check '[ "$PLACE" != check ] || sh interrupt' cave -- sh render {a} {scene} {out}
 
@@ -29,17 +41,18 @@ for PLACE in trial check; do
   for signal in 1 2 15 9; do
     for ENDING in 'exit 0' 'exit 1' 'sleep 60'; do
       echo $signal > signal
-      code=0
-      env --default-signal sh -c 'echo $$ > tuner; exec "$0" "$@"' "$PROGRAM" "$@" > out 2> err \
-        || code=$?
-      [ $code = $((128 + signal)) ] || fail "signal $signal gave exit code $code"
-      recommends ''
-      [ "$(wc -l < r/trials.csv)" = 3 ] || fail "a trial was recorded after signal $signal"
+      stopped_by $signal "$@"
     done
   done
 done
 
-# Signal 0 does nothing, and this trial starts a second tuner on the same folder.
+# A large process takes a while to die, and the next run starts at once.
+echo 0 > signal
+PLACE=trial
+ENDING='python3 -c "import os, time; held = b\"x\" * (1 << 30); os.kill($(cat tuner), 9); time.sleep(60)"'
+stopped_by 9 "$@"
+
+# This trial starts a second tuner on the same folder.
 echo 0 > signal
 PLACE=trial
 ENDING='"$PROGRAM" --record r --current a=1 --try a=2 s -- echo {a} {scene} 2> second; echo $? >> second'
