@@ -38,6 +38,9 @@ pub fn CommandBench.lasting(
   folder: Path,
   finished: [Text],
 ) -> CommandBench {
+  claim result.setup == setup and result.current == current
+  claim every scene: Text { result.references.has(scene) == finished.has(scene) }
+
   var references = Map<Text, Size>()
   for scene in finished {
     if not references.has(scene) { references[scene] = references.size }

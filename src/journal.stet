@@ -55,6 +55,10 @@ fn read_line(text: [u8], previous: Mark) -> (List<u8>, Mark)? {
 
 // The entry survives a power cut once this has returned.
 pub fn Journal.add(edit self, entry: [u8]) {
+  claim if succeeds {
+    io.Appender.add returned _ and after io.Appender.add returned _ { io.Appender.sync returned _ }
+  }
+
   (line, mark) = (@marks.last() else Mark {}).next(entry)
   @file.add(line)
   @file.sync()

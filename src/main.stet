@@ -49,6 +49,13 @@ fn recording_for(given: Options, started: MonotonicTime) -> Recording? {
 fn recommend_on_record(plan: Plan, recording: Recording) -> Candidate {
   proved require are_distinct(plan.candidates)
 
+  // The race is only run on a record that was opened for it.
+  claim before recommend(raced) {
+    raced == plan and recommend never called and record.open(_, recording.identity) returned _
+  }
+
+  claim if succeeds { last recommend returned result }
+
   kept = record.open(recording.folder, recording.identity)
   if not kept.is_new {
     trials = kept.entries.size.with_noun("recorded trial", "recorded trials")

@@ -126,6 +126,15 @@ pub fn Options.identity(self) -> Identity {
   }
 }
 
+// Nothing that shapes a race is left out of its identity.
+pub proof fn identity_decides_the_race(first: Options, later: Options) {
+  require first.identity() succeeds, later.identity() succeeds
+  require first.plan() succeeds, later.plan() succeeds
+  claim if first.identity() == later.identity() {
+    first.plan() == later.plan() and first.setup() == later.setup()
+  }
+}
+
 fn Options.terms(self) -> final.Terms { final.Terms { passes: @passes, margin: @margin } }
 
 fn Options.knobs(self) -> List<Knob> {

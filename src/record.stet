@@ -18,6 +18,8 @@ pub data Entry { trial: Trial, outcome: Outcome, reference: List<Part>? = none }
 
 pub Entry is Bytes { is_saved = true }
 
+claim every entry: Entry { bytes.try_decode<Entry>(bytes.encode(entry)) == entry }
+
 // No other tuner can open the record until this is dropped, or its process dies.
 pub type Record {
   pub readonly folder: Path,
@@ -47,6 +49,17 @@ pub fn Refusal.exit_code(self) -> u8 {
 
 // Starts a new record if the folder is missing or empty, and otherwise changes nothing.
 pub fn open(folder: Path, given: Identity) -> Record {
+  // A record is only opened for the race that its journal begins with, and has all that follows.
+  claim if succeeds {
+    result.identity == given and any journal.open returned opened {
+      opened.1.size == 1 + result.entries.size
+        and bytes.try_decode<Identity>(opened.1[0]) == given
+        and every at, entry in result.entries { bytes.try_decode<Entry>(opened.1[1 + at]) == entry }
+    }
+  }
+
+  claim before journal.create(_, heading) { heading == bytes.encode(given) }
+
   path: Path = "{folder}/{journal_name}"
   is_new = not io.exists(path)
   (log, saved) = {
@@ -92,19 +105,37 @@ fn unreadable(line_number: Int) -> Refusal {
 }
 
 pub fn Record.add(edit self, entry: Entry) {
+  claim if succeeds {
+    @entries == old @entries + [entry]
+      and last Journal.add(_, added) returned _
+      and added == bytes.encode(entry)
+  } else {
+    @entries == old @entries
+  }
+
   @journal.add(bytes.encode(entry))
   @entries.push(entry)
 }
 
 // How many entries stand, which is all but those of a last pass that wasn't decided.
 pub fn Record.standing_count(self) -> Size {
-  latest = @entries.last() else return 0
-  if latest.trial.stage is not :pass(_) or latest.outcome is not :finished(_) {
-    return @entries.size
+  // No cutoff or rejection is ever given another chance, and nor is any trial before the last pass.
+  claim result <= @entries.size
+  claim every at in result..@entries.size {
+    @entries[at].outcome is :finished(_)
+      and @entries[at].trial.stage is :pass(_)
+      and @entries[at].trial.stage == @entries.last()?.trial.stage
   }
 
-  in_pass = @entries.count(entry => entry.trial.stage == latest.trial.stage)
-  if in_pass == 2 * @identity.scenes.size { @entries.size } else { @entries.size - in_pass }
+  stage = @entries.last()?.trial.stage else return 0
+  if stage is not :pass(_) { return @entries.size }
+  last_settled = @entries.find_last_where(entry => {
+    entry.trial.stage != stage or entry.outcome is not :finished(_)
+  })
+
+  settled = if last_settled is some(at) { at + 1 } else { 0 }
+  is_complete = @entries.size - settled == 2 * @identity.scenes.size
+  if is_complete { @entries.size } else { settled }
 }
 
 // Removes an undecided pass and a half-written entry, so that more can be added.

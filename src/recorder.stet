@@ -42,6 +42,27 @@ pub Recorder is Bench {
   fn begin(edit self, stage: Stage) { @stage = stage }
 
   fn run(edit self, candidate: Candidate, scene: Str, limit: Duration) -> Bench.run {
+    // A recorded trial isn't run again. Entries are used in order, each for its own trial alone.
+    claim if old @replayed < old @standing {
+      CommandBench.run never called
+        and Record.add never called
+        and (old @record.entries).get(old @replayed) is some(entry)
+        and if entry.trial == Trial { stage: old @stage, candidate, scene, limit } {
+          result == :ok(entry.outcome) and @replayed == old @replayed + 1
+        } else {
+          result is :broken(_) and @phase is :refused
+        }
+    }
+
+    // Any other outcome is from a run of just that trial.
+    claim before Recorder.run_and_save(_, tried) {
+      tried == Trial { stage: old @stage, candidate, scene, limit }
+    }
+
+    claim if old @replayed >= old @standing and result is :ok(_) {
+      Recorder.run_and_save returned result
+    }
+
     wanted = Trial { stage: @stage, candidate, scene, limit }
     {
       if @replayed < @standing { return :ok(@replay(wanted)) }
@@ -96,19 +117,39 @@ fn Recorder.take_over(edit self) {
 }
 
 fn Recorder.run_and_save(edit self, wanted: Trial) -> Bench.run {
+  // The budget never shortens a trial's own limit, which would pass for a cutoff.
+  claim before CommandBench.run(_, candidate, scene, limit) {
+    candidate == wanted.candidate and scene == wanted.scene and limit == wanted.limit
+  }
+
+  // What's saved is what was seen, and only if the run still hadn't been stopped after that.
+  claim before Record.add(_, entry) {
+    entry.trial == wanted
+      and last CommandBench.run returned :ok(entry.outcome)
+      and is_stopped never returned true
+      and after CommandBench.run returned _ { is_stopped returned false }
+  }
+
+  // The race only goes on from an outcome that's saved. Rejected current settings end the run.
+  claim if succeeds and result is :ok(reported) {
+    is_fatal = wanted.candidate == @bench.current and reported is :rejected(_, _)
+    last CommandBench.run returned result
+      and if is_fatal { Record.add never called } else { Record.add returned _ }
+  }
+
   is_first = @bench.reference(wanted.scene) is none
   (answer, was_stopped) = tasks.limit_waits(@deadline - Clock.monotonic(), () => {
-    (@bench.run(wanted.candidate, wanted.scene, wanted.limit), tasks.is_canceled())
+    (@bench.run(wanted.candidate, wanted.scene, wanted.limit), is_stopped())
   })
 
   if was_stopped {
-    return if tasks.is_canceled() { :canceled } else { :out_of_budget }
+    return if is_stopped() { :canceled } else { :out_of_budget }
   }
 
   :ok(outcome) = answer else return answer
 
   _ = tasks.sleep(settling_time(outcome))
-  if tasks.is_canceled() { return :canceled }
+  if is_stopped() { return :canceled }
 
   // This ends the run, and the next one tries them again.
   if wanted.candidate == @bench.current and outcome is :rejected(_, _) { return answer }
@@ -117,6 +158,9 @@ fn Recorder.run_and_save(edit self, wanted: Trial) -> Bench.run {
   @record.add(Entry { trial: wanted, outcome, reference: made.map(path => save_reference(path)) })
   answer
 }
+
+// By a signal, or inside the budget's `limit_waits` by that too. A claim can't name std's function.
+fn is_stopped() -> Bool { tasks.is_canceled() }
 
 // A reference has to be on the disk before the entry that lists it.
 fn save_reference(path: Path) -> List<Part> {
