@@ -75,7 +75,10 @@ pub CommandBench is Bench {
           supervisor.Interrupted(_) => :canceled
           io.Error(cause) => :broken("{cause}")
           supervisor.Suspended(_) => {
-            progress.say("  {candidate}: suspended on {scene}, so the trial starts again")
+            if not tasks.is_canceled() {
+              progress.say("  {candidate}: suspended on {scene}, so the trial starts again")
+            }
+
             continue
           }
         }
@@ -214,7 +217,8 @@ fn CommandBench.absolute(self, path: Path) -> Text {
 // However a job ends, what it leaves has to be removable.
 fn CommandBench.run_job(self, job: supervisor.Job) -> supervisor.Ending {
   ending = supervisor.run(job) catch e {
-    as_cleanup(() => outputs.unlock_folders(@out())) catch _ {}  // `e` is the failure to report.
+    // `as_cleanup` has no time left after a pause that outlasts the budget.
+    tasks.uncanceled(5s, () => outputs.unlock_folders(@out())) catch _ {}  // `e` is what to report.
     fail e
   }
 
