@@ -54,7 +54,8 @@ pub fn parts(folder: Path) -> List<Part> {
 // part that's extra or of another size counts too.
 pub fn damage(folder: Path, expected: [Part], is_exact: Bool) -> Text? {
   if not is_folder(folder) { return "its folder is gone" }
-  var unmatched = Map.of(parts(folder), found => (found.name, found))
+  actual = parts(folder) catch io.Error { reason: :denied, .. } { return "a folder can't be read" }
+  var unmatched = Map.of(actual, found => (found.name, found))
   for wanted in expected {
     found = unmatched.swap_remove(wanted.name) else return "{wanted.name} is gone"
     if is_exact and found != wanted { return "{wanted.name} has changed" }

@@ -93,3 +93,9 @@ test "a part that's gone is damage, and so is any other change to an exact folde
   io.remove("b/layers/frame")
   expect damage("b", expected, is_exact: each(true, false)) == "layers/frame is gone"
 }
+
+test "a folder that can't be read is damage" {
+  save_in_both("frame", "pixels")
+  file_details.chmod("b/layers", 0)
+  expect damage("b", parts("a"), is_exact: false) == "a folder can't be read"
+}

@@ -68,6 +68,7 @@ pub fn open(folder: Path, given: Identity) -> Record {
   } catch e {
     match e {
       io.Error { reason: :busy | :exists, .. } => fail Refusal.in_use
+      io.Error { reason: :is_folder | :not_file, .. } => fail unreadable(1)
       journal.Garbled(garbled) => fail unreadable(garbled.line_number)
       else => fail e
     }

@@ -62,6 +62,11 @@ test "a journal that can't be understood is damaged, and is left as it is" {
   expect io.read_text("r/racetune.journal") == contents
 }
 
+test "a folder in the journal's place is damage" {
+  io.make_folders("r/racetune.journal")
+  expect open("r", two_scenes()) fails Refusal.damaged(_)
+}
+
 test "a pass only stands once it's complete, or the challenger is out" {
   earlier = [entry_of(:baseline)] + List.filled(4, entry_of(:pass(1)))
   finished = each(0..=4)
