@@ -159,7 +159,8 @@ fn Recorder.run_and_save(edit self, wanted: Trial) -> Bench.run {
   answer
 }
 
-// By a signal, or inside the budget's `limit_waits` by that too. A claim can't name std's function.
+// Whether a signal has come, or inside `limit_waits`, whether the budget is spent. This has a name
+// of its own because a claim can't ask about std's.
 fn is_stopped() -> Bool { tasks.is_canceled() }
 
 // A reference has to be on the disk before the entry that lists it.

@@ -14,5 +14,5 @@ for run in first again; do
   tune 0 --record r --passes 1 --current profile=usual --try profile="$quick" \
     cave -- sh -c 'sleep "$(cat "$0")" && echo {scene}' {profile}
   recommends "profile=$quick"
-  LC_ALL=C grep -qF "final 1,cave,$quick,finished" r/trials.csv || fail "the table has another value"
+  LC_ALL=C grep -qF "final 1,cave,$quick,finished" r/trials.csv || fail "the table differs"
 done

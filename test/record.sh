@@ -33,7 +33,7 @@ reports 'resuming, with 2 '
 tune 0 --record r --budget 1 $race
 recommends a=0.05
 
-# The fourth start fails, after the challenger's half of the pass. The challenger is slow from then on.
+# The fourth start fails, after the challenger's half of the pass. From then on it's slow.
 rm -r r log
 cat > render <<'END'
 echo "$1" >> log

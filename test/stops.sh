@@ -49,13 +49,15 @@ done
 # A large process takes a while to die, and the next run starts at once.
 echo 0 > signal
 PLACE=trial
-ENDING='python3 -c "import os, time; held = b\"x\" * (1 << 30); os.kill($(cat tuner), 9); time.sleep(60)"'
+ENDING='python3 -c "import os, time; held = b\"x\" * (1 << 30)
+os.kill($(cat tuner), 9); time.sleep(60)"'
 stopped_by 9 "$@"
 
 # This trial starts a second tuner on the same folder.
 echo 0 > signal
 PLACE=trial
-ENDING='"$PROGRAM" --record r --current a=1 --try a=2 s -- echo {a} {scene} 2> second; echo $? >> second'
+ENDING='"$PROGRAM" --record r --current a=1 --try a=2 s -- echo {a} {scene} 2> second
+echo $? >> second'
 tune 0 "$@"
 recommends a=0
 reports 'resuming, with 2 '
