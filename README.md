@@ -10,7 +10,7 @@ Build it with `stet release -o out/racetune`. This example tunes `sort`, with fo
       --current cache=1M --try cache=8M,32M,256M \
       scene?.txt -- sort --parallel={threads} -S {cache} {scene}
 
-The race is reported on standard error, and the settings to use are printed on standard output, one `NAME=VALUE` to a line. It exits with 0 whether or not they've changed, 1 if the race couldn't be finished, 2 for a mistake on the command line, and 101 if the settings couldn't be written.
+The race is reported on standard error, and the settings to use are printed on standard output, one `NAME=VALUE` to a line. It exits with 0 whether or not they've changed, 1 if the race couldn't be finished, 2 for a mistake on the command line, 3 if its `--budget` ran out, and 101 if the settings couldn't be written.
 
 ## The race
 1. **Baseline.** The current settings run on every scene, which gives the reference outputs.
@@ -21,6 +21,32 @@ The race is reported on standard error, and the settings to use are printed on s
 Run it on a machine that's otherwise idle, with scenes that take long enough to stand out from the noise of starting a process.
 
 **Suspending it** (Ctrl-Z, or SIGSTOP) doesn't pause the trial, which runs on unwatched and counts for nothing. When the tuner goes on, it ends that trial, reports it as `suspended`, and starts it again with an empty output folder and the same time limit. Earlier trials stand. A pause is known by the SIGCONT that ends it, so any SIGCONT does this. Send SIGSTOP to the tuner alone: sent to its process group just as it starts a command, that can leave the new process stopped, and the race waits until that one gets SIGCONT too.
+
+## Carrying a race on
+With `--record DIR`, each trial is saved in that folder before the next starts, and the reference outputs are kept there too. A missing or empty folder starts a new race. It needs room for one output for each scene and one more, since a trial that fails on a full disk is rejected like any other.
+
+The same command line then goes on where the race stopped, even after `kill -9` or a power cut, and its report begins with `resuming`. A finished race just prints its settings again.
+- Recorded trials stand, and aren't run again. One that was under way, or being checked, counts for nothing and is run again. So is one in which the current settings were rejected.
+- An undecided pass of the final begins again, so that both its timings come from one run.
+- **Changes to the scenes' contents, the renderer or the machine aren't noticed.** After one, start a new record.
+- If an output contains its own `{out}` path, don't move the folder.
+
+`--budget SECONDS` ends a run after that much wall time, checks and suspensions included, with exit code 3. A trial or a check that's running then is stopped as a cut-off trial is. It needs `--record`. **A budget has to fit a whole pass** of the final, which is both sides on all the scenes, with their checks. Otherwise the race never gets past it.
+
+These refusals run nothing, and leave the folder as it was:
+
+| It says | Exit code | When |
+|-|-|-|
+| `not a record` | 2 | DIR holds no record, and isn't an empty folder. |
+| `different race` | 2 | A scene, the command, a setting, their order or an option's value has changed. Only `--record` and `--budget` may. |
+| `in use` | 1 | Another tuner is running on the folder. |
+| `damaged` | 1 | `racetune.journal` can't be understood, or an unfinished race has lost a reference. |
+
+**For a spreadsheet,** each run that isn't refused or killed outright writes the recorded trials to `trials.csv` in the folder, without those of a pass that was begun again. The tuner never reads it.
+
+    stage,scene,threads,cache,outcome,seconds,reason
+    baseline,scene1.txt,1,1M,finished,0.061,
+    round 1,scene2.txt,2,1M,cut off,,
 
 ## The command
 It's run without a shell. In its words, `{NAME}` is a setting, `{scene}` is the scene, and `{out}` is an empty folder for the output, as in `-o {out}/frame.exr`. With no `{out}`, its standard output is saved in that folder, as `stdout`. With `{out}`, standard output isn't checked. To tune a variable, begin with `env OMP_NUM_THREADS={threads}`.
@@ -54,6 +80,13 @@ With either check, a symbolic link in the output has to stay inside the folder.
 - Other settings are only recommended if they advanced from every round, finished every one of their trials, and beat the current settings by more than the margin in every pass of the final, on that pass's own two timings. The final only turns down a challenger that was seen to lose a pass.
 - The settings that are printed are the ones that the race recommended. None are printed if it didn't finish.
 
+**The record.** These take as given the entries that are read from the journal's file, and what the runtime says about signals and the budget.
+- A record is only opened if its first entry has the scenes, command, settings and option values that were given. Two command lines that agree on those plan the same race.
+- Standing entries are used in order, with nothing run for them. Each only answers for its own stage, settings, scene and time limit, and any other request refuses the record.
+- A new trial gets its own time limit, whatever the budget. It's only saved with the outcome that it had, and only if the tuner, asking after the trial and its check, hadn't been stopped.
+- The race only gets a new outcome once its entry has been written and synced. The exception is a rejection of the current settings, which is never saved.
+- The only entries that don't stand are finished trials of the latest pass of the final. That this pass was undecided is only tested.
+
 ## What's checked at run time
 The tuner stops if one of these is broken.
 - Only the current settings may run a scene that has no reference yet.
@@ -66,5 +99,8 @@ The tuner stops if one of these is broken.
 - That the tuner hears of every pause, and that the race then has the same timings and verdict.
 - Filling in the command, keeping and comparing the output files, finding links that leave the folder, and what a `--check` line is given.
 - That the cutoff tightens as soon as a round's places are filled, and who gets a tie.
+- That a race which is stopped and carried on has the same timings and verdict as an unbroken one. Power cuts are only simulated.
+- Telling a half-written entry from damage, keeping a record's references and noticing that one is gone, the lock, and that a refusal changes nothing. A reference's names and sizes are recorded, but not its bytes.
+- That a run ends when its budget is spent, and what's in `trials.csv`.
 - That a race comes to an end, with a verdict, when nothing goes wrong.
 - The command line, which candidates are sampled, and the report on standard error.
