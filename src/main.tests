@@ -320,7 +320,7 @@ test "a suspension counts against the budget, and nothing starts after it" {
     _ = tasks.sleep(each(26s, 1h))
     tuner.signal(:cont)
     expect tuner.wait_for_exit(2s) == 3 and Exec.calls.size == 1
-    expect tuner.stderr().lines().filter(line => not line.contains("suspended")) == [
+    expect tuner.stderr().lines() == [
       "Current settings: t=1",
       "racetune: the budget is spent. The same command line carries the race on.",
     ]
