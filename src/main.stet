@@ -42,6 +42,8 @@ fn recommend(plan: Plan) -> Candidate {
 data Recording { folder: Path, identity: Identity, deadline: MonotonicTime }
 
 fn recording_for(given: Options, started: MonotonicTime) -> Recording? {
+  claim if succeeds and result is some(recording) { recording.identity == given.identity() }
+
   deadline = started + given.time_budget()
   Recording { folder: (try given.record).path(), identity: given.identity(), deadline }
 }
@@ -101,7 +103,12 @@ fn tune(plan: Plan, setup: Setup, recording: Recording?) -> u8 {
   claim if result == 0 {
     last recommend returned settings and io.printed() == listing(settings.choices)
   } else {
-    (io.with_temp_folder failed _ or recommend_on_record failed _) and io.printed() == ""
+    io.printed() == ""
+      and if recording is none {
+        io.with_temp_folder failed _
+      } else {
+        recommend_on_record failed _
+      }
   }
 
   recommended = (if recording is some(wanted) {

@@ -141,6 +141,8 @@ pub fn Record.standing_count(self) -> Size {
 
 // Removes an undecided pass and a half-written entry, so that more can be added.
 pub fn Record.trim(edit self) {
+  claim before Journal.truncate(_, lines) { lines == 1 + old @standing_count() }
+
   count = @standing_count()
   @journal.truncate(1 + count)
   @entries.truncate(count)

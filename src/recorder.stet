@@ -27,6 +27,10 @@ pub type Recorder {
 }
 
 pub fn Recorder.new(take kept: Record, deadline: MonotonicTime) -> Recorder {
+  claim result.record.entries == old kept.entries
+    and result.standing == old kept.standing_count()
+    and result.replayed == 0
+
   finished =
     kept.entries.filter(entry => entry.outcome is :finished(_)).map(entry => entry.trial.scene)
   current = space.current(kept.identity.knobs)
