@@ -62,13 +62,13 @@ With either check, a symbolic link in the output has to stay inside the folder.
 **The memory ceiling** (`--memory`) is on the resident memory of all of a trial's processes together, with shared pages counted once. That's sampled about every 20 ms, and less often if a sample is slow. So a brief spike that's spread over several processes can be missed, and a trial can overshoot before it's killed. A single process's spike is also caught from the kernel's record of its peak. Swap, GPU memory, files in memory that aren't mapped, and work that's handed to a daemon aren't counted.
 
 ## What's proved
-**One trial.** These take as given what the clock, the kernel, the process that tracks the trial, the memory sampling and the output comparison report.
+**One trial.** These are about one run of the tuner, and take as given what the clock, the kernel, the process that tracks the trial, the memory sampling and the output comparison report.
 - A trial only counts as finished if its command exited with 0 in time, before it was sent any signal, left no process running, was never seen over the memory ceiling, and passed the output check. One that started is only cut off or rejected for breaking one of those rules.
 - Its time runs from before it's started until after it was seen to end. Under a ceiling, its memory is sampled before each wait, and its peak is asked for when it exits.
 - It only has an outcome if the tuner, asking after it last read the clock, had heard of no pause. Otherwise it makes no reference, and only the same settings, scene and limit can be run in its place. It's only run again after a pause, and never for one during its check.
 - When it reports, its tracker has ended or been told to kill its processes. If the tracker itself is killed, as by `kill -9 $PPID`, the trial is rejected but its processes may run on.
 - With `--check`, its output only passes if the line's last run exited with 0 within the check's limit. Each run gets the whole limit, and one in which the tuner heard of a pause decides nothing.
-- Its output is checked against the reference that's on record for its own scene, if there is one yet. A scene's first finished trial makes that record, which is never replaced.
+- Its output is checked against the reference for its own scene, if there is one yet. A scene's first finished trial makes that reference, which the run never replaces.
 
 **The race.** These hold whatever outcomes the trials report.
 - A trial isn't started until the one before it has reported.
@@ -100,7 +100,7 @@ The tuner stops if one of these is broken.
 - Filling in the command, keeping and comparing the output files, finding links that leave the folder, and what a `--check` line is given.
 - That the cutoff tightens as soon as a round's places are filled, and who gets a tie.
 - That a race which is stopped and carried on has the same timings and verdict as an unbroken one. Power cuts are only simulated.
-- Telling a half-written entry from damage, keeping a record's references and noticing that one is gone, the lock, and that a refusal changes nothing. A reference's names and sizes are recorded, but not its bytes.
+- Telling a half-written entry from damage, finding each scene's reference in a later run and noticing that one is gone, the lock, and that a refusal changes nothing. A reference's names and sizes are recorded, but not its bytes.
 - That a run ends when its budget is spent, and what's in `trials.csv`.
 - That a race comes to an end, with a verdict, when nothing goes wrong.
 - The command line, which candidates are sampled, and the report on standard error.
