@@ -33,7 +33,7 @@ stopped_by() {
   [ "$(wc -l < r/trials.csv)" = 3 ] || fail "a trial that was under way was recorded"
 }
 
-set -- --record r --passes 1 --current a=0.5 --try a=0 \
+set -- --record r --passes 1 --slowdown 100 --current a=0.5 --try a=0 \
   --check '[ "$PLACE" != check ] || sh interrupt' cave -- sh render {a} {scene} {out}
 
 export PLACE ENDING
