@@ -1,9 +1,8 @@
 # Notes
 
 ## Open questions
-1. Does the number after `resuming` count the trials of an undecided pass? For now it does, so it matches the rows of `trials.csv`, and the report then says that the pass begins again.
-2. Is it a different race if only the way that `--try` is written changes? For now it isn't, so long as each setting has the same values in the same order. The order of the settings is that of `--current`.
-3. Should a run fail if `trials.csv` can't be written? For now it says so and keeps its exit code, since the table never changes the race.
+1. Should `--retries` also cover a wrong output, the memory ceiling or a crash? The ticket retries any trial that fails, but such settings could then win, which rule 4 forbids. So for now those are rejected at once, even for the current settings.
+2. Is an exit code from 129 to 159 a crash? For now it is, like death by a signal, since that's how a shell script reports one. Any other code is retried, and not just 75.
 
 ## Rules that must always hold
 1. Candidates in a round are compared on the same scenes.
@@ -16,6 +15,8 @@
 8. An output only passes a check that exited with 0 within its limit.
 9. Stopping a race and carrying it on never counts for or against any settings: the same trial results give the same verdict as in an unbroken race.
 10. A record is only ever used for the race that made it.
+11. A failed attempt's time, and the wait after it, are never part of any timing.
+12. Without `--retries`, a trial that fails isn't tried again in that run.
 
 ## Other rules
 - A tie in a round goes to the candidate that ran first. Later rounds run the fastest first, and reuse no earlier timings.
@@ -30,10 +31,11 @@
 - An absolute symbolic link into the output folder is made relative before the check. One with `..` in it fails the check, as does a link that loops.
 - Permissions aren't compared, and the owner is given full rights to each folder in an output. Without `--check`, a file that can't be read fails the check.
 - A trial fails the output check if it removes its output folder, or puts a file or a link in its place.
-- A trial is rejected if it exits with a code other than 0, dies by a signal, or leaves a process running for over a second after it exits. Its time runs until its last process ends.
+- An attempt fails if it can't be started, exits with a code other than 0, or leaves a process running for over a second after it exits. The trial is rejected if it has no retry left, or if the attempt crashed. Its time runs until its last process ends.
+- `retrying` is reported before the wait, so a run that's stopped in the wait has reported a retry that never began. Time for which the tuner is suspended counts toward the wait.
 - One process's peak counts against the memory ceiling at once. A total for several has to be over it in two samples in a row.
 - A trial that's cut off gets SIGTERM, and SIGKILL a second later. One that's over the ceiling is killed at once.
-- Current settings that fail or go over the memory ceiling end the race with exit code 1. They have no time limit but the budget.
+- Current settings that are rejected end the race with exit code 1. They have no time limit but the budget.
 - A `--check` line has no memory ceiling.
 - What's left of a trial or a check after a pause is stopped as a cut-off trial is. A pause that comes while a trial is already being stopped changes nothing.
 - The two sides of the final take turns to go first, and it ends at the first pass that the challenger doesn't win.
@@ -48,8 +50,10 @@
 - A pass is decided once both sides have finished every scene, or the challenger has been cut off or rejected.
 - A shutdown may reach a trial before the tuner, so a rejection is only recorded if no signal stops the run in the next 0.2 s. A finished trial waits a hundredth of its time, up to the same.
 - After `kill -9`, the next run waits up to 5 s for the killed trial's processes to let go of their standard error. That can only be seen on a local disk.
-- A size is compared with the record's by its value, so `1G` is `1024M`.
+- A size is compared with the record's by its value, so `1G` is `1024M`. Writing `--try` another way is the same race, so long as each setting has the same values in the same order. The order of the settings is that of `--current`.
+- The number after `resuming` includes the trials of an undecided pass.
 - An unfinished race needs all its recorded references, and a finished one needs none. A reference is gone if any of its files is. Without `--check`, an extra file or one of another size is damage too.
 - A last entry that fails its checksum is taken to be half-written. Any other is damage.
 - A run that carries on reports the race from its start, recorded trials included.
 - `trials.csv` has LF line ends. Its scenes and values are exactly as given, even if a spreadsheet would take one for a formula, and its reasons are worded as in the report.
+- A `trials.csv` that can't be written is only a warning, and doesn't change the exit code.
