@@ -173,6 +173,7 @@ fn CommandBench.run_trial(edit self, candidate: Candidate, scene: Str, limit: Du
       :out_of_time => result is :cut_off
       :over_memory(_) => result is :rejected(_, :over_memory(_))
       :failed(_) => result is :rejected(_, :failed(_))
+      :crashed(_) => result is :rejected(_, :crashed(_))
     }
   }
 
@@ -187,6 +188,7 @@ fn CommandBench.run_trial(edit self, candidate: Candidate, scene: Str, limit: Du
     :out_of_time => return :cut_off
     :over_memory(bytes) => return :rejected(scene, :over_memory(bytes))
     :failed(detail) => return :rejected(scene, :failed(@with_last_message(detail)))
+    :crashed(detail) => return :rejected(scene, :crashed(@with_last_message(detail)))
   }
 
   if @output_problem(scene) is some(problem) { return :rejected(scene, :wrong_output(problem)) }
@@ -328,7 +330,7 @@ fn CommandBench.run_check(self, line: Str, scene: Str, reference: Path) -> Text?
     ending = @run_job(job) catch supervisor.Suspended(_) { continue }
     return match ending {
       :succeeded(_) => none
-      :failed(detail) => @with_last_message(detail)
+      :failed(detail) | :crashed(detail) => @with_last_message(detail)
       :out_of_time => "timed out after {@setup.check_limit.seconds()}s"
       :over_memory(_) => panic("a check has no memory ceiling")
     }

@@ -13,7 +13,7 @@ pub fn describe(fault: Fault) -> Text {
   match fault {
     :over_memory(bytes) => "over the memory ceiling, at {(F64(bytes) / 1048576.0).to_fixed(1)} MiB"
     :wrong_output(detail) => "failed the output check: {detail}"
-    :failed(detail) => detail
+    :failed(detail) | :crashed(detail) => detail
   }
 }
 

@@ -4,7 +4,12 @@ import sockets { SignalQueue }
 import tasks
 import ./memory
 
-pub type Ending = succeeded(Duration) | out_of_time | over_memory(bytes: Int) | failed(Text)
+pub type Ending =
+  | succeeded(Duration)
+  | out_of_time
+  | over_memory(bytes: Int)
+  | failed(Text)
+  | crashed(Text)
 
 // `log` gets the command's standard error, and its standard output too if there's no `output` file.
 pub data Job {
@@ -108,6 +113,11 @@ spec fn has_exited_cleanly() -> Bool {
   last exec.wait_for_end returned :exited(0) and last Exec.killed_leftovers returned false
 }
 
+spec fn has_crashed() -> Bool {
+  last exec.wait_for_end returned status
+    and (status is :killed(_) or (status is :exited(code) and 128 < code < 128 + 32))
+}
+
 spec fn was_seen_over(ceiling: Int) -> Bool {
   memory.Watch.look returned some(_)
     or any Exec.resource_usage returned :ok(_, _, some(peak)) { peak > ceiling }
@@ -127,7 +137,8 @@ fn watch(child: exec.Child, started: MonotonicTime, job: Job, resumes: SignalQue
       :out_of_time => now - started >= job.time_limit
       :over_memory(bytes) =>
         job.memory_ceiling is some(ceiling) and was_seen_over(ceiling) and bytes > ceiling
-      :failed(_) => exec.wait_for_end called and not has_exited_cleanly()
+      :failed(_) => exec.wait_for_end called and not has_exited_cleanly() and not has_crashed()
+      :crashed(_) => has_crashed()
     }
   }
 
@@ -202,8 +213,10 @@ fn judge_exit(child: exec.Child, used: Duration, memory_ceiling: Int?) -> Ending
     // What was left running may have been part of the work.
     :exited(0) if had_leftovers => :failed("left processes running")
     :exited(0) => :succeeded(used)
+    // A shell script adds 128 to the signal that killed its command.
+    :exited(code) if 129 <= code <= 159 => :crashed("exit code {code}")
     :exited(code) => :failed("exit code {code}")
-    :killed(signal) => :failed("killed by signal {signal}")
+    :killed(signal) => :crashed("killed by signal {signal}")
     :timed_out => fail Interrupted {}
     :gone => panic("nothing else waits for the child")
   }

@@ -76,7 +76,19 @@ test "a command that's killed or leaves processes behind has no timing" {
   Exec.killed_leftovers.answer_next(true)
   expect run(render(5s)) == :failed("left processes running")
   Exec.wait.answer_next(:killed(11))
-  expect run(render(5s)) == :failed("killed by signal 11")
+  expect run(render(5s)) == :crashed("killed by signal 11")
+}
+
+test "an exit code is a crash if it's how a shell reports a signal" {
+  for code in [129, 134, 139, 159] {
+    Exec.register("render", Script { code })
+    expect run(render(5s)) == :crashed("exit code {code}")
+  }
+
+  for code in [1, 75, 128, 160, 255] {
+    Exec.register("render", Script { code })
+    expect run(render(5s)) == :failed("exit code {code}")
+  }
 }
 
 test "a command that's seen over the ceiling is killed at once" {

@@ -7,7 +7,7 @@ pub type Outcome =
   | cut_off  // It used all the time that it had. There's no number here to mistake for a timing.
   | rejected(scene: Text, fault: Fault)
 
-pub type Fault = over_memory(bytes: Int) | wrong_output(Text) | failed(Text)
+pub type Fault = over_memory(bytes: Int) | wrong_output(Text) | failed(Text) | crashed(Text)
 
 // Rounds and the final's passes are numbered from 1.
 pub type Stage = baseline | round(Int) | pass(Int)
