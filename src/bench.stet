@@ -9,8 +9,16 @@ import ./supervisor
 import ./template
 import ./trial { Bench, Outcome, Stage }
 
+pub type Retries = Int where 0 <= it <= 10
+
 // `check` is a shell line that takes the place of comparing outputs byte for byte.
-pub data Setup { command: List<Text>, check: Text?, check_limit: Duration, memory_ceiling: Int? }
+pub data Setup {
+  command: List<Text>,
+  check: Text?,
+  check_limit: Duration,
+  memory_ceiling: Int?,
+  retries: Retries = 0,
+}
 
 // A scene's reference output is that of the first trial to finish on it, which is of the `current`
 // settings. `folder` holds the references and the latest trial's files.
@@ -69,6 +77,7 @@ pub CommandBench is Bench {
       any CommandBench.run_trial failed e { e is not supervisor.Suspended(_) }
     }
 
+    var retried = 0
     loop {
       outcome = @run_trial(candidate, scene, limit) catch e {
         return match e {
@@ -84,7 +93,14 @@ pub CommandBench is Bench {
         }
       }
 
-      return :ok(outcome)
+      // Settings that crash, go over the ceiling or fail the check can't win, so they get no retry.
+      :rejected(_, :failed(reason)) = outcome else return :ok(outcome)
+      if retried == @setup.retries { return :ok(outcome) }
+
+      wait = 1s * 2.pow(retried)
+      retried += 1
+      progress.say("  {candidate}: retrying on {scene} in {wait.seconds()}s: {reason}")
+      if tasks.sleep(wait) is not :woke { return :canceled }
     }
   }
 }

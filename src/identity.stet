@@ -40,5 +40,6 @@ fn Identity.descriptions(self) -> Map<Text, Text> {
     ("--slowdown", "{@slowdown}"),
     ("--passes", "{@terms.passes}"),
     ("--margin", "{@terms.margin}"),
+    ("--retries", "{@setup.retries}"),
   ])
 }

@@ -400,3 +400,82 @@ test "a trial that a shutdown ends just before the tuner isn't recorded" {
     expect run_command(recorded).stderr.contains("resuming, with 3 recorded trials")
   })
 }
+
+const duel = `--current t=1 --try t=2 --passes 1 cave -- render {t} {scene}`
+
+// Has the next starts with this many threads work for `time`, and then get no licence.
+fn fails_next(threads: Str, count: Int, time: Duration = 0s) {
+  for number in 1..=count {
+    steps: List<exec.ScriptStep> = [:stdout("half"), :sleep(time), :stderr("no licence {number}")]
+    Exec.register_once("render", Script { code: 75, steps }, [threads])
+  }
+}
+
+test "a wrong --retries is a mistake on the command line" {
+  with_farm(() => {
+    ran = run_command("--retries {each("11", "-1", "1.5", "many")} " + duel)
+    expect ran.exit_code == 2 and ran.stdout == "" and ran.stderr.contains("--retries")
+    expect Exec.calls == []
+  })
+}
+
+test "each trial has its own retries, and the time of its last attempt" {
+  sim.set_max_delay(0ms)
+  report = """
+    Current settings: t=1
+      t=1: retrying on cave in 1s: exit code 75 (no licence 1)
+      t=1: retrying on cave in 2s: exit code 75 (no licence 2)
+      cave: 10.000s
+    Final, pass 1 of 1
+      t=2: retrying on cave in 1s: exit code 75 (no licence 1)
+      t=2: retrying on cave in 2s: exit code 75 (no licence 2)
+      t=2: 6.000s
+      t=1 (current): 10.000s
+    Switch to t=2: 40.0% less time in the final.
+
+    """
+  with_farm(() => {
+    fails_next("1", 2, 29s)
+    fails_next("2", 2, 29s)  // That's nearly all of its limit.
+    expect run_command("--retries 2 " + duel) == CommandResult { stdout: "t=2\n", stderr: report }
+  })
+}
+
+test "the waits double, and a trial with no retry left is rejected for its last reason" {
+  sim.set_max_delay(0ms)
+  (retries, waited) = each((0, 0), (1, 1), (2, 3), (3, 7), (10, 1023))
+  with_farm(() => {
+    fails_next("2", retries + 1)
+    started = Clock.monotonic()
+    ran = run_command("--retries {retries} " + duel)
+    expect (Clock.monotonic() - started).seconds() == 20 + waited
+    expect ran.stdout == "t=1\n" and ran.stderr.count("retrying") == retries
+    expect ran.stderr.contains("t=2: rejected on cave: exit code 75 (no licence {retries + 1})")
+  })
+}
+
+test "current settings with no retry left end the race" {
+  with_farm(() => {
+    fails_next("1", 2)
+    ran = run_command("--retries 1 " + duel)
+    expect ran.exit_code == 1 and ran.stdout == "" and Exec.calls.size == 2
+    expect ran.stderr.contains("were rejected on cave: exit code 75 (no licence 2)")
+  })
+}
+
+test "a cutoff, a wrong output or a crash ends a trial, on any attempt" {
+  failures = each(0, 1)
+  (script, verdict) = each(
+    (Script { steps: [:sleep(1h)] }, "cut off at 30"),
+    (Script { steps: [:stdout("garbage")] }, "rejected on cave: failed the output check"),
+    (Script { code: 139 }, "rejected on cave: exit code 139"),
+  )
+
+  with_farm(() => {
+    fails_next("2", failures)
+    Exec.register_once("render", script, ["2"])
+    ran = run_command("--retries 3 " + duel)
+    expect ran.stdout == "t=1\n" and ran.stderr.contains("t=2: {verdict}")
+    expect ran.stderr.count("retrying") == failures and Exec.calls.size == 3 + failures
+  })
+}

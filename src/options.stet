@@ -1,7 +1,7 @@
 // The command line, and how it becomes a plan for the race.
 import cli
 import settings
-import ./bench { Setup }
+import ./bench { Retries, Setup }
 import ./final { Count, Percent }
 import ./identity { Identity }
 import ./race { Plan }
@@ -25,6 +25,7 @@ pub data Options {
   slowdown: Count = 3,  // give up on a candidate at N times the current settings' time
   passes: Count = 3,  // how many times the final compares the two
   margin: Percent = 2,  // the winner has to save more than this in every pass
+  retries: Retries = 0,  // try a trial that fails up to N more times, from 0 to 10
   record: cli.File?,  // keep the race in this folder, or carry on the one that's there
   budget: Count?,  // stop after this long, with exit code 3 (needs --record)
   operands: List<Operand>,
@@ -81,7 +82,7 @@ pub fn Options.setup(self) -> Setup {
 
   memory_ceiling = if @memory is some(size) { some(parse_ceiling(size)) } else { none }
   check_limit = Duration.from_seconds(@check_limit else default_check_seconds)
-  Setup { command: @command(), check: @check, check_limit, memory_ceiling }
+  Setup { command: @command(), check: @check, check_limit, memory_ceiling, retries: @retries }
 }
 
 fn parse_ceiling(size: Str) -> Int {

@@ -108,6 +108,11 @@ test "each number is part of the race, but spelling out its default changes noth
   expect changes_by("1G", "1G {name} {default}") == []
 }
 
+test "another --retries makes a different race, and 0 is the default" {
+  expect changes_by("1G", "1G --retries 10") == ["--retries changed from 0 to 10"]
+  expect changes_by("1G", "1G --retries 0") == []
+}
+
 test "the same values make the same race, however they're written" {
   expect changes_by("1G", each("1024M", "1G --record r --budget 5")) == []
   expect changes_by("t=2,8", each("t=2 --try t=8", "t=2,4,8")) == []
