@@ -479,3 +479,106 @@ test "a cutoff, a wrong output or a crash ends a trial, on any attempt" {
     expect ran.stderr.count("retrying") == failures and Exec.calls.size == 3 + failures
   })
 }
+
+test "a signal ends the wait for a retry at once" {
+  sim.set_max_delay(0ms)
+  with_farm(() => {
+    fails_next("2", 10)
+    tuner = start_command(each("", "--record r ") + "--retries 10 " + duel)
+    _ = tasks.sleep(100s)  // The seventh wait runs from about 83 s to 147 s.
+    tuner.signal(each(:int, :term, :hup))
+    expect tuner.wait_for_exit(10ms) is not none and tuner.stdout() == ""
+    expect Exec.calls.size == 2 + 7 and not tuner.stderr().contains("rejected")
+  })
+}
+
+test "the budget ends the wait too, and the next run has all the retries for its one trial" {
+  sim.set_max_delay(0ms)
+  line = "--record r --retries 3 " + duel
+  with_farm(() => {
+    fails_next("2", 3 + 3)
+    started = Clock.monotonic()
+    stopped = run_command("--budget 24 " + line)
+    expect stopped.exit_code == 3 and Exec.calls.size == 2 + 3
+    expect (Clock.monotonic() - started).seconds() == 24  // The third wait runs until 27 s.
+
+    ran = run_command(line)
+    expect ran.stdout == "t=2\n" and ran.stderr.contains("resuming, with 2 recorded trials")
+    expect ran.stderr.contains("in 1s: exit code 75 (no licence 4)")
+    expect read_file("r/trials.csv") == """
+      stage,scene,t,outcome,seconds,reason
+      baseline,cave,1,finished,10.000,
+      baseline,cave,1,finished,10.000,
+      final 1,cave,2,finished,6.000,
+      final 1,cave,1,finished,10.000,
+
+      """
+  })
+}
+
+test "a pause in an attempt neither uses up a retry nor gives one back" {
+  sim.set_max_delay(0ms)
+  failures = each(3, 4)
+  with_farm(() => {
+    fails_next("2", failures, 10s)
+    tuner = start_command("--retries 2 " + duel)
+    _ = tasks.sleep(35s)  // This is in the challenger's second attempt.
+    tuner.signal(:stop)
+    _ = tasks.sleep(1m)
+    tuner.signal(:cont)
+    expect tuner.wait_for_exit(1h) == 0
+    expect tuner.stdout() == if failures == 3 { "t=2\n" } else { "t=1\n" }
+    expect tuner.stderr().lines()[3..6] == [
+      "  t=2: retrying on cave in 1s: exit code 75 (no licence 1)",
+      "  t=2: suspended on cave, so the trial starts again",
+      "  t=2: retrying on cave in 2s: exit code 75 (no licence 3)",
+    ]
+  })
+}
+
+// For each of a candidate's trials in turn, how many attempts fail before one works.
+type Hiccups = List<Failures> where it.size <= 8
+type Failures = Int where 0 <= it <= 3
+
+test "hiccups that the retries cover change no timing" (usual: Hiccups, tuned: Hiccups) {
+  sim.set_max_delay(0ms)
+  with_farm(() => {
+    undisturbed = run_command("--record whole " + arguments)
+    for (threads, time, hiccups) in [("1", 10s, usual), ("2", 6s, tuned)] {
+      for count in hiccups {
+        fails_next(threads, count, 5s)
+        renders_next(threads, [time])
+      }
+    }
+
+    ran = run_command("--retries 3 " + recorded)
+    expect ran.stdout == undisturbed.stdout
+    expect ran.stderr.lines().filter(line => not line.contains("retrying"))
+      == undisturbed.stderr.lines()
+    expect read_file("r/trials.csv") == read_file("whole/trials.csv")
+  })
+}
+
+test "a record from before there were retries carries on, as a race with 0" {
+  line = `--record r --current t=1 --try t=2,16 --passes 1 cave -- render {t} {scene}`
+  journal = """
+    e1fd60f1 iDEoSlBIVTl1ssFW0n7d6ewQhGwdNq/d1OvZGwBGwyPg4GNGcmVuZGVyQ3t0fUd7c2NlbmV9A2FEY2F2ZQKCYLAK6wECoQLfMHx4QXRjQTFBMkIxNgE=
+    b8d95997 g6RECIEbqYR3EkiacOvu68C6dYGpH6EC3zCUkUF0QTFEY2F2ZR4AgMakfo0DwULbGuLdLaEC3zD8+kZzdGRvdXQH
+    d6f2d998 g6RECIEbqYR3EkiacOvu68C6dYGpH6EC3zCUkUF0QTFEY2F2ZR4AgMakfo0DwULbGmjbLeA=
+    0d61fabb g6RECIEbqYR3EkiacOvu68EwrQGBqR+hAt8wlJFBdEIxNkRjYXZlGqaZicI4nkRjYXZlwRgvU2tpbGxlZCBieSBzaWduYWwgMTHg
+    b8f68f2a g6RECIEbqYR3EkiacOvu68EwrQGBqR+hAt8wlJFBdEEyRGNhdmUappmJwULbGn2SHuA=
+
+    """
+  with_farm(() => {
+    write_file("r/racetune.journal", journal)
+    write_file("r/reference-0/stdout", "picture")
+    refused = run_command("--retries 1 " + line)
+    expect refused.exit_code == 2
+    expect refused.stderr.contains("different race: --retries changed from 0 to 1")
+
+    ran = run_command(each("", "--retries 0 ") + line)
+    expect ran.stdout == "t=2\n" and ran.stderr.contains("resuming, with 4 recorded trials")
+    expect ran.stderr.contains("t=16: rejected on cave: killed by signal 11")
+    expect Exec.calls.size == 2 and run_command(line).stdout == "t=2\n"
+  })
+}
