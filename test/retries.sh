@@ -1,0 +1,75 @@
+#!/bin/sh
+# Races a real renderer that can't always get its licence.
+set -eu
+. "$(dirname "$0")/helpers.sh"
+
+# at_starts NUMBERS LINE: writes a renderer that runs the line in those starts. It adds to its
+# frame, so one that's left by an earlier attempt would fail the output check.
+at_starts() {
+  rm -f log
+  cat > render <<END
+echo "\$1" >> log
+n=\$(wc -l < log)
+echo "\$2" >> "\$3/frame"
+case \$n in $1) $2;; esac
+sleep "\$1"
+END
+}
+
+ran() { [ "$(wc -l < log)" = "$1" ] || fail "expected $1 starts, but got $(wc -l < log)"; }
+
+no_licence='echo "no licence at start $n" >&2; exit 75'
+race='--passes 1 --current a=0.3 --try a=0.05 s -- sh render {a} {scene} {out}'
+
+# The challenger's first attempt takes longer than the current settings.
+at_starts 3 "sleep 0.4; $no_licence"
+tune 0 --retries 1 $race
+recommends a=0.05
+reports 'a=0.05: retrying on s in 1s: exit code 75 (no licence at start 3)'
+
+at_starts '3|4|5' "$no_licence"
+tune 0 --retries 2 $race
+recommends a=0.3
+reports 'rejected .*no licence at start 5'
+
+# The first trial of the baseline, and both sides of the final, each need one retry.
+at_starts '1|4|6' "$no_licence"
+tune 0 --retries 1 $race
+recommends a=0.05
+ran 7
+
+# In each of these, a second attempt would win.
+not_retried() {
+  at_starts 3 "$1"
+  report=$2
+  shift 2
+  tune 0 --retries 2 "$@" $race
+  recommends a=0.3
+  reports "$report"
+  ran 3
+}
+
+not_retried 'sleep 5' 'cut off'
+not_retried 'echo noise >> "$3/frame"' 'frame differs'
+not_retried 'kill -KILL $$' 'killed by signal 9'
+not_retried 'sh -c "kill -KILL \$\$"; exit' 'exit code 137'
+not_retried 'python3 -c "held = b\"x\" * (100 << 20)"; exit 75' 'over the memory ceiling' \
+  --memory 50M --slowdown 100
+
+# The budget is spent in a wait. The next run needs one or both of its retries.
+at_starts '3|4|5' "$no_licence"
+tune 3 --record r --budget 2 --retries 2 $race
+recommends ''
+reports budget
+
+tune 2 --record r --retries 3 $race
+recommends ''
+reports 'different race'
+
+tune 0 --record r --retries 2 $race
+recommends a=0.05
+reports resuming
+
+tune 2 --retries 11 $race
+recommends ''
+reports --retries
