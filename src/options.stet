@@ -25,7 +25,7 @@ pub data Options {
   slowdown: Count = 3,  // give up on a candidate at N times the current settings' time
   passes: Count = 3,  // how many times the final compares the two
   margin: Percent = 2,  // the winner has to save more than this in every pass
-  retries: Retries = 0,  // try a trial that fails up to N more times, from 0 to 10
+  retries: Retries = 0,  // try a trial that fails up to N more times
   record: cli.File?,  // keep the race in this folder, or carry on the one that's there
   budget: Count?,  // stop after this long, with exit code 3 (needs --record)
   operands: List<Operand>,
