@@ -57,28 +57,53 @@ pub fn CommandBench.lasting(
   CommandBench { setup, current, folder, references, is_lasting: true }
 }
 
+spec fn failures() -> Int {
+  CommandBench.run_trial.calls.count(call => call.result is some(:rejected(_, :failed(_))))
+}
+
+spec fn has_at_worst_failed() -> Bool {
+  (every supervisor.run returned ending { ending is :succeeded(_) | :failed(_) })
+    and every CommandBench.output_problem returned problem { problem is none }
+}
+
 pub CommandBench is Bench {
   fn begin(self, _stage: Stage) {}
 
   pub fn run(edit self, candidate: Candidate, scene: Str, limit: Duration) -> Bench.run {
-    // The race gets the outcome of one trial, which is the one that it asked for. That's only run
-    // again after a pause.
+    // Each attempt is at the trial that the race asked for, and only follows a pause or a failure.
     claim before CommandBench.run_trial(_, tried, used, allowed) {
       tried == candidate
         and used == scene
         and allowed == limit
-        and CommandBench.run_trial never returned _
+        and every CommandBench.run_trial returned earlier { earlier is :rejected(_, :failed(_)) }
         and every CommandBench.run_trial failed e { e is supervisor.Suspended(_) }
     }
 
+    // The race gets the last attempt's outcome, so no other's time is in it, and nor is any wait.
     claim if result is :ok(reported) {
-      CommandBench.run_trial returned reported
+      last CommandBench.run_trial returned reported
     } else {
       any CommandBench.run_trial failed e { e is not supervisor.Suspended(_) }
+        or wait_to_retry returned false
     }
+
+    // Each failure uses up one retry, and a pause none. A failure only stands once they're used up.
+    claim before CommandBench.run_trial {
+      failures() <= old @setup.retries
+        and wait_to_retry.calls.size == failures()
+        and wait_to_retry never returned false
+    }
+
+    claim if result is :ok(:rejected(_, :failed(_))) { failures() == old @setup.retries + 1 }
+    claim before wait_to_retry(time) { time.micros() == 1_000_000 * 2.power(failures() - 1) }
+
+    // No retry makes up for a crash, a cutoff, too much memory or a wrong output.
+    claim if result is :ok(:finished(_)) { has_at_worst_failed() }
 
     var retried = 0
     loop {
+      invariant retried == failures() and has_at_worst_failed()
+
       outcome = @run_trial(candidate, scene, limit) catch e {
         return match e {
           supervisor.Interrupted(_) => :canceled
@@ -100,10 +125,13 @@ pub CommandBench is Bench {
       wait = 1s * 2.pow(retried)
       retried += 1
       progress.say("  {candidate}: retrying on {scene} in {wait.seconds()}s: {reason}")
-      if tasks.sleep(wait) is not :woke { return :canceled }
+      if not wait_to_retry(wait) { return :canceled }
     }
   }
 }
+
+// Returns false if a signal or the budget ended the wait.
+fn wait_to_retry(time: Duration) -> Bool { tasks.sleep(time) is :woke }
 
 // Every trial writes to the same path, in case the output has its own name in it.
 fn CommandBench.out(self) -> Path { "{@folder}/out" }
@@ -192,6 +220,10 @@ fn CommandBench.run_trial(edit self, candidate: Candidate, scene: Str, limit: Du
       :crashed(_) => result is :rejected(_, :crashed(_))
     }
   }
+
+  // A worse fault is never passed off as a failure, which could be retried.
+  claim if succeeds and result is :finished(_) | :rejected(_, :failed(_)) { has_at_worst_failed() }
+  claim if fails supervisor.Suspended(_) { has_at_worst_failed() }
 
   // Once it has been timed, no pause discards it.
   claim if fails supervisor.Suspended(_) { supervisor.run never returned _ }

@@ -74,6 +74,8 @@ fn Options.demand_mention(self, name: Str) {
 }
 
 pub fn Options.setup(self) -> Setup {
+  claim if succeeds { result.retries == @retries }
+
   if @check is some(line) {
     demand(not line.is_blank(), "an empty --check would pass any output")
   } else {

@@ -36,6 +36,7 @@ pub fn run(job: Job) -> Ending {
   claim before Signals.open_queue(queued) { queued == [:cont] }
   claim before supervise(supervised, _) { identical(supervised, job) and supervise never called }
   claim if succeeds { supervise returned result }
+  claim if succeeds and result is :succeeded(time) { time < job.time_limit }
 
   // SIGSTOP can't be caught, so a pause is known by the SIGCONT that ends it. Each job has a queue
   // of its own, which leaves out any pause before it.
