@@ -22,16 +22,23 @@ Run it on a machine that's otherwise idle, with scenes that take long enough to 
 
 **Suspending it** (Ctrl-Z, or SIGSTOP) doesn't pause the trial, which runs on unwatched and counts for nothing. When the tuner goes on, it ends that trial, reports it as `suspended`, and starts it again with an empty output folder and the same time limit. Earlier trials stand. A pause is known by the SIGCONT that ends it, so any SIGCONT does this. Send SIGSTOP to the tuner alone: sent to its process group just as it starts a command, that can leave the new process stopped, and the race waits until that one gets SIGCONT too.
 
+## Retrying a trial
+With `--retries N` (0 to 10, and 0 by default), a trial that fails is tried up to N more times, with an empty output folder and the same time limit. That goes for every stage, and for the current settings too. The tuner reports `retrying`, and waits 1 second before the first retry and twice as long before each later one. So ten retries can add 17 minutes to a trial, though a signal or the budget ends a wait at once.
+
+The trial has the outcome and the time of its last attempt, and is one trial in a record and in `trials.csv`. Starting again after a suspension uses up no retry.
+
+**A cutoff, a wrong output, going over the memory ceiling and a crash aren't retried.** A crash is death by a signal, or an exit code from 129 to 159, which is how a shell script reports one.
+
 ## Carrying a race on
 With `--record DIR`, each trial is saved in that folder before the next starts, and the reference outputs are kept there too. A missing or empty folder starts a new race. It needs room for one output for each scene and one more, since a trial that fails on a full disk is rejected like any other.
 
 The same command line then goes on where the race stopped, even after `kill -9` or a power cut, and its report begins with `resuming`. A finished race just prints its settings again.
-- Recorded trials stand, and aren't run again. One that was under way, or being checked, counts for nothing and is run again. So is one in which the current settings were rejected.
+- Recorded trials stand, and aren't run again. One that was under way, being checked or waiting for a retry counts for nothing and is run again, with all its retries. So is one in which the current settings were rejected.
 - An undecided pass of the final begins again, so that both its timings come from one run.
 - **Changes to the scenes' contents, the renderer or the machine aren't noticed.** After one, start a new record.
 - If an output contains its own `{out}` path, don't move the folder.
 
-`--budget SECONDS` ends a run after that much wall time, checks and suspensions included, with exit code 3. A trial or a check that's running then is stopped as a cut-off trial is. It needs `--record`. **A budget has to fit a whole pass** of the final, which is both sides on all the scenes, with their checks. Otherwise the race never gets past it.
+`--budget SECONDS` ends a run after that much wall time, checks and suspensions included, with exit code 3. A trial or a check that's running then is stopped as a cut-off trial is. It needs `--record`. **A budget has to fit a whole pass** of the final, which is both sides on all the scenes, with their checks. It also has to fit all the attempts and waits of a trial that keeps failing. Otherwise the race never gets past it.
 
 These refusals run nothing, and leave the folder as it was:
 
@@ -62,13 +69,19 @@ With either check, a symbolic link in the output has to stay inside the folder.
 **The memory ceiling** (`--memory`) is on the resident memory of all of a trial's processes together, with shared pages counted once. That's sampled about every 20 ms, and less often if a sample is slow. So a brief spike that's spread over several processes can be missed, and a trial can overshoot before it's killed. A single process's spike is also caught from the kernel's record of its peak. Swap, GPU memory, files in memory that aren't mapped, and work that's handed to a daemon aren't counted.
 
 ## What's proved
-**One trial.** These are about one run of the tuner, and take as given what the clock, the kernel, the process that tracks the trial, the memory sampling and the output comparison report.
+**One trial.** These are about one run of the tuner, and hold for each attempt at a trial. They take as given what the clock, the kernel, the process that tracks the trial, the memory sampling and the output comparison report.
 - A trial only counts as finished if its command exited with 0 in time, before it was sent any signal, left no process running, was never seen over the memory ceiling, and passed the output check. One that started is only cut off or rejected for breaking one of those rules.
 - Its time runs from before it's started until after it was seen to end. Under a ceiling, its memory is sampled before each wait, and its peak is asked for when it exits.
-- It only has an outcome if the tuner, asking after it last read the clock, had heard of no pause. Otherwise it makes no reference, and only the same settings, scene and limit can be run in its place. It's only run again after a pause, and never for one during its check.
+- It only has an outcome if the tuner, asking after it last read the clock, had heard of no pause. Otherwise it makes no reference, and only the same settings, scene and limit can be run in its place. Apart from a retry, it's only run again after a pause, and never for one during its check.
 - When it reports, its tracker has ended or been told to kill its processes. If the tracker itself is killed, as by `kill -9 $PPID`, the trial is rejected but its processes may run on.
 - With `--check`, its output only passes if the line's last run exited with 0 within the check's limit. Each run gets the whole limit, and one in which the tuner heard of a pause decides nothing.
 - Its output is checked against the reference for its own scene, if there is one yet. A scene's first finished trial makes that reference, which the run never replaces.
+
+**Retries.** These take the same things as given.
+- The race gets the outcome of a trial's last attempt, so no failed attempt's time or wait is in a timing. Every attempt has the same settings, scene and time limit.
+- Only a failure is retried. A trial never counts as finished if one of its attempts was cut off, crashed, went over the ceiling or failed the output check. That leaves out an attempt that a pause discarded.
+- A trial is retried at most `--retries` times, and is only rejected for a failure once they're used up. A pause uses up none.
+- Each retry follows one wait, which is asked for as 1 second, then 2, then 4, and so on. Nothing is started after a wait that was cut short.
 
 **The race.** These hold whatever outcomes the trials report.
 - A trial isn't started until the one before it has reported.
@@ -101,6 +114,8 @@ The tuner stops if one of these is broken.
 - That the cutoff tightens as soon as a round's places are filled, and who gets a tie.
 - That a race which is stopped and carried on has the same timings and verdict as an unbroken one. Power cuts are only simulated.
 - Telling a half-written entry from damage, finding each scene's reference in a later run and noticing that one is gone, the lock, and that a refusal changes nothing. A reference's names and sizes are recorded, but not its bytes.
+- That the wait for a retry lasts as long as was asked, and that a signal or the budget ends it at once.
+- That a record from before `--retries` carries on, as a race with 0.
 - That a run ends when its budget is spent, and what's in `trials.csv`.
 - That a race comes to an end, with a verdict, when nothing goes wrong.
 - The command line, which candidates are sampled, and the report on standard error.
