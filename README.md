@@ -69,19 +69,22 @@ With either check, a symbolic link in the output has to stay inside the folder.
 **The memory ceiling** (`--memory`) is on the resident memory of all of a trial's processes together, with shared pages counted once. That's sampled about every 20 ms, and less often if a sample is slow. So a brief spike that's spread over several processes can be missed, and a trial can overshoot before it's killed. A single process's spike is also caught from the kernel's record of its peak. Swap, GPU memory, files in memory that aren't mapped, and work that's handed to a daemon aren't counted.
 
 ## What's proved
+These rules start from the options as the tuner holds them. That `--memory`, `--check` and the rest get there as you gave them is only tested.
+
 **One trial.** These are about one run of the tuner, and hold for each attempt at a trial. They take as given what the clock, the kernel, the process that tracks the trial, the memory sampling and the output comparison report.
 - A trial only counts as finished if its command exited with 0 in time, before it was sent any signal, left no process running, was never seen over the memory ceiling, and passed the output check. One that started is only cut off or rejected for breaking one of those rules.
-- Its time runs from before it's started until after it was seen to end. Under a ceiling, its memory is sampled before each wait, and its peak is asked for when it exits.
-- It only has an outcome if the tuner, asking after it last read the clock, had heard of no pause. Otherwise it makes no reference, and only the same settings, scene and limit can be run in its place. Apart from a retry, it's only run again after a pause, and never for one during its check.
+- Its time runs from before it's started until after it was seen to end.
+- Under a ceiling, its memory is sampled while it runs, and its peak is asked for when it exits. **That doesn't prove that it stayed under the ceiling.** How often it's sampled isn't proved, and workers that share gigabytes have been over it for seconds without being seen (REVIEWS.md).
+- If the tuner hears of a pause while it's timing a trial, that attempt has no outcome and makes no reference. Only the same settings, scene and limit can be run in its place. A pause during the check doesn't discard the trial.
 - When it reports, its tracker has ended or been told to kill its processes. If the tracker itself is killed, as by `kill -9 $PPID`, the trial is rejected but its processes may run on.
 - With `--check`, its output only passes if the line's last run exited with 0 within the check's limit. Each run gets the whole limit, and one in which the tuner heard of a pause decides nothing.
 - Its output is checked against the reference for its own scene, if there is one yet. A scene's first finished trial makes that reference, which the run never replaces.
 
-**Retries.** These take the same things as given.
+**Retries.** These are also about one run, and take the same things as given.
 - The race gets the outcome of a trial's last attempt, so no failed attempt's time or wait is in a timing. Every attempt has the same settings, scene and time limit.
-- Only a failure is retried. A trial never counts as finished if one of its attempts was cut off, crashed, went over the ceiling or failed the output check. That leaves out an attempt that a pause discarded.
-- A trial is retried at most `--retries` times, and is only rejected for a failure once they're used up. A pause uses up none.
-- Each retry follows one wait, which is asked for as 1 second, then 2, then 4, and so on. Nothing is started after a wait that was cut short.
+- Apart from a pause, only a failure starts a trial again. A trial never counts as finished if one of its attempts was cut off, crashed, was seen over the ceiling or failed the output check, unless a pause discarded that attempt.
+- A trial is retried at most `--retries` times, and is only rejected for a failure once they're used up. A pause uses up none. But an attempt that exits with an error counts as cut off, and isn't retried, if a process that it left is still there at the time limit.
+- Each retry follows one wait, which is set to 1 second, then 2, then 4, and so on. Nothing is started after a wait that says it was cut short. The waiting itself is only tested.
 
 **The race.** These hold whatever outcomes the trials report.
 - A trial isn't started until the one before it has reported.
@@ -95,10 +98,10 @@ With either check, a symbolic link in the output has to stay inside the folder.
 
 **The record.** These take as given the entries that are read from the journal's file, and what the runtime says about signals and the budget.
 - A record is only opened if its first entry has the scenes, command, settings and option values that were given. Two command lines that agree on those plan the same race.
-- Standing entries are used in order, with nothing run for them. Each only answers for its own stage, settings, scene and time limit, and any other request refuses the record.
-- A new trial gets its own time limit, whatever the budget. It's only saved with the outcome that it had, and only if the tuner, asking after the trial and its check, hadn't been stopped.
-- The race only gets a new outcome once its entry has been written and synced. The exception is a rejection of the current settings, which is never saved.
-- The only entries that don't stand are finished trials of the latest pass of the final. That this pass was undecided is only tested.
+- Recorded trials are used in order, and aren't run again. If the race asks for another stage, settings, scene or time limit than the next one has, the record is refused.
+- The only recorded trials that are set aside are finished ones from the latest pass of the final. That this pass was undecided is only tested.
+- A new trial gets its own time limit, whatever the budget. It's only saved with the outcome that it had, and only if no signal or budget had stopped the run by the end of its check.
+- The race only gets a new outcome once its entry has been written and synced. The exception is a rejection of the current settings, which is never saved. That the file reads back as it was written is only tested.
 
 ## What's checked at run time
 The tuner stops if one of these is broken.
