@@ -74,3 +74,23 @@ reports 'mode=spawning: [0-9.]*s$'
 
 tune 1 --memory 100M --current mode=hog --try mode=usual cave -- $command
 reports 'the current settings were rejected on cave: over the memory ceiling'
+
+# Sixteen workers share a 2 GiB scene, and hold 2 GiB more for three seconds.
+cat > workers.py <<'END'
+import os, sys, time
+workers = int(sys.argv[1])
+scene = b"x" * (2 << 30 if workers else 1)
+for _ in range(workers):
+    if os.fork() == 0:
+        tiles = b"y" * (128 << 20)
+        time.sleep(3)
+        os._exit(0)
+for _ in range(workers): os.wait()
+time.sleep(0.2)
+print("picture")
+END
+
+tune 0 --memory 3G --slowdown 100 --passes 1 --current w=0 --try w=16 \
+  s -- python3 workers.py {w} {scene}
+recommends w=0
+reports 'w=16: rejected on s: over the memory ceiling'
