@@ -4,11 +4,11 @@ import unix
 
 pub const kib = 1024
 
-const tracker = 2
+pub const tracker = 2
 
 fn write(folder: Path, name: Str, contents: Str) {
   io.make_folders(folder)
-  io.save("{folder}/{name}", contents)
+  io.save("{folder}/{name}", contents, durable: false)
 }
 
 pub fn list_children(pid: Int, thread: Int, children: Str) {
@@ -20,6 +20,12 @@ pub fn list_trial(processes: Str) {
   list_children(Process.pid(), Process.pid(), "{tracker}")
   list_children(tracker, tracker, processes)
   set_memory(tracker, resident: 1_000_000)
+  set_machine()
+}
+
+// What all the machine's programs hold, in KiB.
+pub fn set_machine(anonymous: Int = 0) {
+  write("/proc", "meminfo", "AnonPages:  {anonymous} kB\n")
 }
 
 // The sizes are in KiB.

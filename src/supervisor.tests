@@ -4,7 +4,7 @@ import sim
 import sockets { FakeSignals }
 import system { FakeDisk }
 import unix { FakeProcess }
-import ./fake_proc { kib, list_trial, set_memory }
+import ./fake_proc { kib, list_children, list_trial, set_machine, set_memory, tracker }
 
 with Exec, Scripts = FakeExec.new(),
   Process = FakeProcess.new(),
@@ -134,4 +134,99 @@ test "no ending stands after a pause, even one that's seen without a wait" {
   }
 
   expect run(job) fails Suspended {}
+}
+
+// Linux takes about 40 ms to work out the share of a process that has 4 GiB.
+data SlowShares {}
+
+SlowShares is Fs {
+  fn read(self, at: system.At, max_bytes: Int) -> Fs.read {
+    answer = Fs.read(at, max_bytes)
+    if is_share(answer) { _ = tasks.sleep(40ms) }
+    answer
+  }
+
+  forward begin,
+    write,
+    list,
+    list_with_stat,
+    stat_path,
+    prefetch,
+    mkdir,
+    mkdir_above,
+    rename,
+    remove
+}
+
+fn is_share(answer: Fs.read) -> Bool { answer is :ok(report) and report.contains("Pss:") }
+
+const gib = 1 << 20  // In KiB, as the fake /proc's sizes are.
+
+// Workers that share a scene of 4 GiB. Each has its own `tiles`, and a part of the scene that it
+// has `copied` by writing to it. `outside` is what other programs hold.
+data Farm { workers: Int = 16, tiles: Int = gib / 16, copied: Int = 0, outside: Int = 8 * gib }
+
+// The oldest workers are the ones that are left out.
+fn Farm.show(self) {
+  own = @tiles + @copied
+  var pids = ""
+  for pid in 80..100 {
+    if pid < 100 - @workers {
+      set_memory(pid, resident: 0)
+    } else {
+      set_memory(pid, resident: 4 * gib + @tiles, share: 4 * gib / @workers + own)
+      pids.add("{pid} ")
+    }
+  }
+
+  list_children(tracker, tracker, pids)
+  set_machine(anonymous: @outside + 4 * gib + @workers * own)
+}
+
+fn run_farm(time: Duration, ceiling: Int, changes: concurrent fn() fails io.Error) -> Ending {
+  sim.set_max_delay(0ms)
+  Exec.register("render", Script { steps: [:sleep(time)] })
+  list_trial("")
+  Farm {}.show()
+  job = Job { ..render(forever), memory_ceiling: ceiling * kib }
+  tasks.all(() => with Fs = SlowShares {} { run(job) }, changes).0
+}
+
+table Growth       | farm: Farm {
+  new_tiles        | Farm { tiles: gib / 4 }
+  new_workers      | Farm { workers: 18, tiles: gib / 8 }
+  copied_scene     | Farm { copied: gib / 8 }
+  as_others_shrink | Farm { tiles: gib / 4, outside: 0 }
+}
+
+type Tenths = Int where 0 <= it <= 40
+
+test "three seconds over the ceiling are seen, whenever they come" (start: Tenths, growth: Growth) {
+  ending = run_farm(8s, ceiling: 6 * gib, () => {
+    _ = tasks.sleep(100ms * start)
+    growth.farm.show()
+    _ = tasks.sleep(3s)
+    Farm {}.show()
+  })
+
+  expect ending is :over_memory(_)
+}
+
+type Gap = Int where 0 <= it <= 200
+
+test "a trial that only shrinks stays under the ceiling" (start: Gap, gap: Gap) {
+  ending = run_farm(4s, ceiling: 5 * gib, () => {
+    _ = tasks.sleep(3ms * start)
+    for workers in reverse 1..16 {
+      Farm { workers }.show()
+      _ = tasks.sleep(1ms * gap)
+    }
+  })
+
+  expect ending is :succeeded(_)
+}
+
+test "a trial that holds steady is seldom disturbed" {
+  expect run_farm(4s, ceiling: 6 * gib, () => {}) == :succeeded(4s)
+  expect Fs.read.calls.count(call => call.result is some(answer) and is_share(answer)) == 16
 }
