@@ -33,7 +33,7 @@
 - A trial fails the output check if it removes its output folder, or puts a file or a link in its place.
 - An attempt fails if it can't be started, exits with a code other than 0, or leaves a process running for over a second after it exits. The trial is rejected if it has no retry left, or if the attempt crashed. Its time runs until its last process ends.
 - `retrying` is reported before the wait, so a run that's stopped in the wait has reported a retry that never began. Time for which the tuner is suspended counts toward the wait.
-- One process's peak counts against the memory ceiling at once. A total for several has to be over it in two samples in a row.
+- One process's peak counts against the memory ceiling at once. A total for several has to be over it in two counts in a row, and the second is scaled down by as much as the trial grew or shrank while it was counted.
 - A trial that's cut off gets SIGTERM, and SIGKILL a second later. One that's over the ceiling is killed at once.
 - Current settings that are rejected end the race with exit code 1. They have no time limit but the budget.
 - A `--check` line has no memory ceiling.

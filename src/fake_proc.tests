@@ -24,9 +24,7 @@ pub fn list_trial(processes: Str) {
 }
 
 // What all the machine's programs hold, in KiB.
-pub fn set_machine(anonymous: Int = 0) {
-  write("/proc", "meminfo", "AnonPages:  {anonymous} kB\n")
-}
+pub fn set_machine(anonymous: Int = 0) { write("/proc", "meminfo", "AnonPages:  {anonymous} kB\n") }
 
 // The sizes are in KiB.
 pub fn set_memory(pid: Int, resident: Int, peak: Int? = none, share: Int? = none) {

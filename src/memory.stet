@@ -3,7 +3,17 @@
 import io
 import unix
 
-pub type Watch { pub readonly ceiling: Int, was_over: Bool = false }
+// `rest` is how long to wait before the next look.
+pub type Watch {
+  pub readonly ceiling: Int,
+  pub readonly rest: Duration = 0s,
+  latest: Count? = none,
+}
+
+// A trial's memory with shared pages counted once. For that the kernel walks each process's page
+// tables, which is slow and disturbs the timing. So a count is kept until it's `due`, unless the
+// figures that are quick to read say that the trial may have outgrown the ceiling.
+data Count { total: Int, resident: Int, machine: Int, due: MonotonicTime }
 
 pub fn Watch.new(ceiling: Int) -> Watch { Watch { ceiling } }
 
@@ -12,22 +22,57 @@ pub fn Watch.look(edit self) -> Int? {
   claim @ceiling == old @ceiling
   claim if succeeds and result is some(bytes) { bytes > @ceiling }
 
+  began = Clock.monotonic()
   processes = trial_processes()
-  var resident = 0
-  for pid, _ in processes {
-    status = status_of(pid)
-    peak = bytes_in(status, "VmHWM:")
-    if peak > @ceiling { return peak }
-    resident += bytes_in(status, "VmRSS:")
+  (resident, peak) = resident_and_peak(processes)
+  @rest = rest_after(began, longest: 500ms)
+  if peak > @ceiling { return peak }
+
+  // That sum has a shared page once for each process, so no count could be higher.
+  if resident <= @ceiling {
+    @latest = none
+    return none
   }
 
-  // That sum counts a shared page once for each process. The exact figure has the kernel walk their
-  // page tables, which disturbs the timing, so it's only asked for when it could matter.
-  used = if resident > @ceiling { exact_total(processes) } else { resident }
+  machine = bytes_in(io.read("/proc/meminfo"), "AnonPages:")
+  if edit @latest is some(count) {
+    count.machine = min(count.machine, machine)
+    if began < count.due and count.estimate(resident, machine) <= @ceiling { return none }
+  }
 
-  // While processes start and end, one look can count a page twice. So it takes two in a row.
-  was_over = replace(edit @was_over, used > @ceiling)
+  was_over = @latest is some(count) and count.total > @ceiling
+  total = exact_total(processes)
+  (after, _) = resident_and_peak(trial_processes())
+  (least, most) = (min(resident, after), max(resident, after))
+  due = Clock.monotonic() + rest_after(began, longest: 5s)
+  @latest = Count { total, resident: least, machine, due }
+
+  // While processes start and end, a count can have a page twice. So it takes two in a row, and the
+  // second is scaled down by as much as the trial changed meanwhile.
+  used = total.mul_div(least, most, :floor) else panic("a trial that's counted has some memory")
   if was_over and used > @ceiling { used } else { none }
+}
+
+// Writing to a shared page copies it. That adds to the machine's figure, but not to the process's.
+fn Count.estimate(self, resident: Int, machine: Int) -> Int {
+  @total + max(resident - @resident, machine - @machine)
+}
+
+// Slow work is done less often, to leave the machine to the trial.
+fn rest_after(began: MonotonicTime, longest: Duration) -> Duration {
+  min(max(20ms, (Clock.monotonic() - began) * 20), longest)
+}
+
+// The sum of the processes' resident sizes, and the most that any one of them has had.
+fn resident_and_peak(processes: Processes) -> (Int, Int) {
+  var resident = 0, peak = 0
+  for pid, _ in processes {
+    status = status_of(pid)
+    resident += bytes_in(status, "VmRSS:")
+    peak = max(peak, bytes_in(status, "VmHWM:"))
+  }
+
+  (resident, peak)
 }
 
 // Each process's id, and the folder of the thread that started it if it's that thread's latest.

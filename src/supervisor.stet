@@ -30,8 +30,6 @@ pub data Suspended {}
 // How long a command has between SIGTERM and SIGKILL, and its helpers have to follow it out.
 const grace = 1s
 
-const memory_interval = 20ms
-
 pub fn run(job: Job) -> Ending {
   claim before Signals.open_queue(queued) { queued == [:cont] }
   claim before supervise(supervised, _) { identical(supervised, job) and supervise never called }
@@ -154,13 +152,15 @@ fn watch(child: exec.Child, started: MonotonicTime, job: Job, resumes: SignalQue
     last Clock.monotonic returned now and allowed <= job.time_limit - (now - started)
   }
 
-  // Under a ceiling, it's looked at before each wait, and its peak is read while that's on record.
+  // Under a ceiling, it's looked at before each wait, no wait is over half a second, and its peak
+  // is read while that's on record.
   claim before memory.Watch.look(watcher) { job.memory_ceiling == watcher.ceiling }
   claim before Exec.wait_without_reaping {
     job.memory_ceiling is none
       or memory.Watch.look.calls.size > Exec.wait_without_reaping.calls.size
   }
 
+  claim before wait_up_to(_, allowed, _) { job.memory_ceiling is none or allowed <= 500ms }
   claim before Exec.resource_usage { last Exec.has_ended returned true }
   claim before exec.wait_for_end { job.memory_ceiling is none or Exec.resource_usage called }
 
@@ -185,10 +185,7 @@ fn watch(child: exec.Child, started: MonotonicTime, job: Job, resumes: SignalQue
     var timeout = job.time_limit - used
     if edit memory_watch is some(watcher) {
       if watcher.look() is some(bytes) { return :over_memory(bytes) }
-
-      // A large tree is looked at less often, to leave the machine to the trial.
-      look_time = Clock.monotonic() - started - used
-      timeout = min(timeout - look_time, max(memory_interval, look_time * 20))
+      timeout = min(job.time_limit - (Clock.monotonic() - started), watcher.rest)
     }
 
     wait_up_to(child, timeout, resumes)
