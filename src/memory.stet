@@ -2,6 +2,7 @@
 // control group would, and doesn't count address space that's only reserved, as RLIMIT_AS would.
 import io
 import unix
+import ./proc { Processes, bytes_in, memory_report, read_unless_gone, trial_processes }
 
 // `rest` is how long to wait before the next look.
 pub type Watch {
@@ -75,48 +76,6 @@ fn resident_and_peak(processes: Processes) -> (Int, Int) {
   (resident, peak)
 }
 
-// Each process's id, and the folder of the thread that started it if it's that thread's latest.
-type Processes = Map<Int, Path?>
-
-// This program's own child only tracks the trial's tree, and adopts its orphans. The trial is all
-// that's below that.
-fn trial_processes() -> Processes {
-  own = Process.pid()
-
-  // This fails on a kernel that doesn't list children, where a trial would seem to use nothing.
-  _ = io.read("/proc/{own}/task/{own}/children")
-  var found = Processes(), parents = children_of(own).keys()
-  while parents.pop() is some(parent) {
-    for child, starter in children_of(parent) {
-      if not found.has(child) { parents.push(child) }
-      found[child] = starter
-    }
-  }
-
-  found
-}
-
-fn threads_of(pid: Int) -> List<Text> {
-  io.list_names("/proc/{pid}/task") catch e {
-    if not is_gone(e) { fail e }
-    []
-  }
-}
-
-// Linux lists children under the thread that started them, oldest first.
-fn children_of(pid: Int) -> Processes {
-  var children = Processes()
-  for thread in threads_of(pid) {
-    folder: Path = "/proc/{pid}/task/{thread}"
-    listed = read_unless_gone("{folder}/children")
-    started = listed.words().map(word => word.to_int() else fail garbled())
-    for child in started { children[child] = none }
-    if started.last() is some(latest) { children[latest] = folder }
-  }
-
-  children
-}
-
 fn exact_total(processes: Processes) -> Int {
   var total = 0
   for pid, starter in processes {
@@ -149,45 +108,3 @@ fn proportional_size(pid: Int) -> Int {
 }
 
 fn status_of(pid: Int) -> List<u8> { memory_report(pid, "status", "VmRSS:") }
-
-// Once a process's main thread has exited, only its other threads' reports have its memory.
-fn memory_report(pid: Int, name: Str, label: Str) -> List<u8> {
-  own = read_unless_gone("/proc/{pid}/{name}")
-  if own.contains(label) { return own }
-  for thread in threads_of(pid) {
-    report = read_unless_gone("/proc/{pid}/task/{thread}/{name}")
-    if report.contains(label) { return report }
-  }
-
-  own
-}
-
-// A process can end at any moment, and then it has no memory and no children.
-fn read_unless_gone(path: Path) -> List<u8> {
-  io.read(path) catch e {
-    if not is_gone(e) { fail e }
-    []
-  }
-}
-
-// Linux says ESRCH of a process that has exited and is still listed.
-fn is_gone(failure: io.Error) -> Bool {
-  failure.reason is :missing or FileInfo.take_cause(failure.reason)?.name() == "ESRCH"
-}
-
-// Linux gives a process at most 2^56 bytes of address space.
-type Kibibytes = Int where 0 <= it <= 1 << 46
-
-// A report that makes no sense ends the race, like one that can't be read.
-fn garbled() -> io.Error { io.error("/proc", :invalid) }
-
-// Reads a line such as "VmRSS:  1708 kB". A process that's exiting has no such lines.
-fn bytes_in(report: [u8], label: Str) -> Int {
-  for line in report.split('\n') {
-    amount = line.strip_prefix(label) else continue
-    number = amount.words().first()?.to_int() else fail garbled()
-    return (Kibibytes.of(number) else fail garbled()) * 1024
-  }
-
-  0
-}
