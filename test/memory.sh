@@ -1,5 +1,5 @@
 #!/bin/sh
-# Races real processes that use memory in different ways, under a ceiling of 100 MiB.
+# Races real processes that use memory in different ways, under a ceiling.
 set -eu
 . "$(dirname "$0")/helpers.sh"
 
@@ -74,6 +74,33 @@ reports 'mode=spawning: [0-9.]*s$'
 
 tune 1 --memory 100M --current mode=hog --try mode=usual cave -- $command
 reports 'the current settings were rejected on cave: over the memory ceiling'
+
+# Workers fill the first `cache` MiB of a shared 1 GiB mapping, 32 MiB each, and exit. The whole
+# machine's shared memory bears on these races, so no script that runs beside this one may use any.
+cat > cache.py <<'END'
+import mmap, os, sys, time
+size = int(sys.argv[1])
+cache = mmap.mmap(-1, 1 << 30)
+for at in range(0, size, 32):
+    if os.fork() == 0:
+        cache[at << 20:at + 32 << 20] = b"x" * (32 << 20)
+        os._exit(0)
+    os.wait()
+time.sleep({0: 1.2, 32: 0.2, 512: 2}[size])
+print("picture")
+END
+
+race_cache() {
+  tune 0 --memory 200M --slowdown 100 --passes 1 --current cache=0 --try cache="$1" \
+    s -- python3 cache.py {cache} {scene}
+}
+
+race_cache 512
+recommends cache=0
+reports 'cache=512: rejected on s: over the memory ceiling'
+
+race_cache 32
+recommends cache=32
 
 # Sixteen workers share a 2 GiB scene, and hold 2 GiB more for three seconds.
 cat > workers.py <<'END'
