@@ -6,6 +6,13 @@ pub const kib = 1024
 
 pub const tracker = 2
 
+const mounts = """
+  32 2 254:0 / / rw,relatime - ext4 /dev/vda rw
+  35 32 0:31 / /dev/shm rw,relatime shared:4 - tmpfs tmpfs rw
+  36 32 0:49 / /scenes rw,relatime - nfs4 store:/scenes rw
+
+  """
+
 fn write(folder: Path, name: Str, contents: Str) {
   io.make_folders(folder)
   io.save("{folder}/{name}", contents, durable: false)
@@ -21,10 +28,24 @@ pub fn list_trial(processes: Str) {
   list_children(tracker, tracker, processes)
   set_memory(tracker, resident: 1_000_000)
   set_machine()
+  write("/proc/{Process.pid()}", "mountinfo", mounts)
 }
 
 // What all the machine's programs hold, in KiB.
-pub fn set_machine(anonymous: Int = 0) { write("/proc", "meminfo", "AnonPages:  {anonymous} kB\n") }
+pub fn set_machine(anonymous: Int = 0, shmem: Int = 0) {
+  write("/proc", "meminfo", "AnonPages:  {anonymous} kB\nShmem:  {shmem} kB\n")
+}
+
+// Lists a process's mappings, each as its size in KiB and the rest of its line.
+pub fn set_maps(pid: Int, mappings: [(Int, Text)]) {
+  var lines = "", from = 0x7f0000000000
+  for (size, rest) in mappings {
+    lines.add("{from.hex(1)}-{(from + size * kib).hex(1)} {rest}\n")
+    from += size * kib
+  }
+
+  write("/proc/{pid}", "maps", lines)
+}
 
 // The sizes are in KiB.
 pub fn set_memory(pid: Int, resident: Int, peak: Int? = none, share: Int? = none) {

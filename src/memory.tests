@@ -1,6 +1,6 @@
 import system { FakeDisk }
 import unix { FakeProcess }
-import ./fake_proc { kib, list_children, list_trial, set_memory, set_thread }
+import ./fake_proc { kib, list_children, list_trial, set_machine, set_maps, set_memory, set_thread }
 
 with Fs, Disk, FileInfo, FileControl = FakeDisk.new(), Process = FakeProcess.new()
 
@@ -134,4 +134,47 @@ test "each process counts once, whatever its threads are doing" (workers: Worker
   list_trial(pids)
   expect two_looks(total) is (none, none)
   expect two_looks(total - 1).1 == total
+}
+
+table Backing | device: Str | title: Str {
+  anonymous   | "00:01"     | "/dev/zero (deleted)"
+  labeled     | "00:01"     | "[anon_shmem:my cache]"
+  memfd       | "00:01"     | "/memfd:cache (deleted)"
+  system_v    | "00:01"     | "/SYSV00000000 (deleted)"
+  tmpfs       | "00:1f"     | "/dev/shm/my cache"
+}
+
+// The sizes of a cache's parts: one that's `in_use` by a living process, one that exited workers
+// `left` filled, and one that's only `reserved`.
+data Cache { backing: Backing, in_use: u8, left: u8, reserved: u8 }
+type Caches = List<Cache> where it.size <= 3
+
+test "a cache counts once for all that's been filled, whoever did it" (
+  caches: Caches,
+  others: u16,
+) {
+  in_use = caches.sum(cache => Int(cache.in_use))
+  filled = in_use + caches.sum(cache => Int(cache.left))
+  var mappings = List<(Int, Text)>()
+  for inode, cache in caches {
+    size = Int(cache.in_use) + cache.left + cache.reserved
+    mappings.push((size, "rw-s 00000000 {cache.backing.device} {inode}    {cache.backing.title}"))
+  }
+
+  total = (20 + filled) * kib
+  for ceiling in [total - 1, total] {
+    list_trial("10 11")
+    for pid in [10, 11] { set_memory(pid, resident: 1) }
+    set_machine(shmem: others)
+    var watch = Watch(ceiling)
+    expect watch.look() is none
+
+    for pid in [10, 11] { set_maps(pid, mappings) }
+    set_memory(10, resident: 10 + in_use)
+    Fs.write_file("/proc/10/smaps_rollup", "Pss: {10 + in_use} kB\nPss_Shmem: {in_use} kB\n")
+    set_memory(11, resident: 10)
+    set_machine(shmem: others + filled)
+    expect watch.look() is none
+    expect watch.look() == if total > ceiling { some(total) } else { none }
+  }
 }
