@@ -34,6 +34,7 @@
 - An attempt fails if it can't be started, exits with a code other than 0, or leaves a process running for over a second after it exits. The trial is rejected if it has no retry left, or if the attempt crashed. Its time runs until its last process ends.
 - `retrying` is reported before the wait, so a run that's stopped in the wait has reported a retry that never began. Time for which the tuner is suspended counts toward the wait.
 - One process's peak counts against the memory ceiling at once. A total for several has to be over it in two counts in a row, and the second is scaled down by as much as the trial grew or shrank while it was counted.
+- If a process hides its memory map, as a set-id program does, its pages count in full, and so does all the shared memory that the machine has gained in the trial.
 - A trial that's cut off gets SIGTERM, and SIGKILL a second later. One that's over the ceiling is killed at once.
 - Current settings that are rejected end the race with exit code 1. They have no time limit but the budget.
 - A `--check` line has no memory ceiling.
@@ -41,7 +42,7 @@
 - The two sides of the final take turns to go first, and it ends at the first pass that the challenger doesn't win.
 - The winner has to beat the margin in every pass, so on a noisy machine a small real gain may be turned down.
 - The final retimes the challenger in full, up to the `--slowdown` limit, even once it has lost the pass.
-- Trials don't run in a control group. So a spike of a few tens of milliseconds over several processes, or a file in /dev/shm, can pass the memory ceiling, and a command that kills its parent can leave processes running.
+- Trials don't run in a control group. So the memory ceiling has the limits that README.md gives, and a command that kills its parent can leave processes running.
 - Commands get no standard input. Sizes are in powers of 1,024.
 - Without `--record`, outputs are kept in a folder under $TMPDIR, which needs room for one for each scene and one more. It's removed at the end, and after SIGINT, SIGTERM or SIGHUP.
 - `{out}`, `$OUT` and `$REFERENCE` are absolute paths, even if $TMPDIR is relative. Commands inherit $TMPDIR itself as it is.

@@ -3,18 +3,20 @@
 import io
 import unix
 import ./proc { Processes, bytes_in, memory_report, read_unless_gone, trial_processes }
+import ./shmem
 
 // `rest` is how long to wait before the next look.
 pub type Watch {
   pub readonly ceiling: Int,
   pub readonly rest: Duration = 0s,
   latest: Count? = none,
+  least_shmem: Int = Int.max_value(),  // The least shared memory that the machine has had.
 }
 
 // A trial's memory with shared pages counted once. For that the kernel walks each process's page
 // tables, which is slow and disturbs the timing. So a count is kept until it's `due`, unless the
 // figures that are quick to read say that the trial may have outgrown the ceiling.
-data Count { total: Int, resident: Int, machine: Int, due: MonotonicTime }
+data Count { total: Int, bound: Int, anonymous: Int, due: MonotonicTime }
 
 pub fn Watch.new(ceiling: Int) -> Watch { Watch { ceiling } }
 
@@ -29,24 +31,29 @@ pub fn Watch.look(edit self) -> Int? {
   @rest = rest_after(began, longest: 500ms)
   if peak > @ceiling { return peak }
 
-  // That sum has a shared page once for each process, so no count could be higher.
-  if resident <= @ceiling {
+  machine = io.read("/proc/meminfo")
+  (anonymous, all_shmem) = (bytes_in(machine, "AnonPages:"), bytes_in(machine, "Shmem:"))
+  @least_shmem = min(@least_shmem, all_shmem)
+  new_shmem = all_shmem - @least_shmem
+
+  // This has a shared page once for each process, so no count could be higher.
+  bound = resident + new_shmem
+  if bound <= @ceiling {
     @latest = none
     return none
   }
 
-  machine = bytes_in(io.read("/proc/meminfo"), "AnonPages:")
   if edit @latest is some(count) {
-    count.machine = min(count.machine, machine)
-    if began < count.due and count.estimate(resident, machine) <= @ceiling { return none }
+    count.anonymous = min(count.anonymous, anonymous)
+    if began < count.due and count.estimate(bound, anonymous) <= @ceiling { return none }
   }
 
   was_over = @latest is some(count) and count.total > @ceiling
-  total = exact_total(processes)
+  total = exact_total(processes, new_shmem)
   (after, _) = resident_and_peak(trial_processes())
-  (least, most) = (min(resident, after), max(resident, after))
+  (least, most) = (min(resident, after) + new_shmem, max(resident, after) + new_shmem)
   due = Clock.monotonic() + rest_after(began, longest: 5s)
-  @latest = Count { total, resident: least, machine, due }
+  @latest = Count { total, bound: least, anonymous, due }
 
   // While processes start and end, a count can have a page twice. So it takes two in a row, and the
   // second is scaled down by as much as the trial changed meanwhile.
@@ -54,9 +61,10 @@ pub fn Watch.look(edit self) -> Int? {
   if was_over and used > @ceiling { used } else { none }
 }
 
-// Writing to a shared page copies it. That adds to the machine's figure, but not to the process's.
-fn Count.estimate(self, resident: Int, machine: Int) -> Int {
-  @total + max(resident - @resident, machine - @machine)
+// Writing to a shared page copies it. That adds to the machine's anonymous memory, but to no
+// process's resident size.
+fn Count.estimate(self, bound: Int, anonymous: Int) -> Int {
+  @total + max(bound - @bound, anonymous - @anonymous)
 }
 
 // Slow work is done less often, to leave the machine to the trial.
@@ -76,14 +84,20 @@ fn resident_and_peak(processes: Processes) -> (Int, Int) {
   (resident, peak)
 }
 
-fn exact_total(processes: Processes) -> Int {
-  var total = 0
+// Without privileges, Linux doesn't say whose shared memory is whose. So what the machine has
+// gained is taken to be the trial's, up to the size that the trial has mapped.
+fn exact_total(processes: Processes, new_shmem: Int) -> Int {
+  var total = 0, counted_shmem = 0
   for pid, starter in processes {
     if starter is some(thread) and borrows_memory(pid, thread) { continue }
-    total += proportional_size(pid)
+    (size, of_shmem) = proportional_size(pid)
+    total += size
+    counted_shmem += of_shmem
   }
 
-  total
+  if new_shmem <= counted_shmem { return total }
+  own_shmem = min(new_shmem, shmem.mapped_size(processes.keys()) else new_shmem)
+  total + max(own_shmem - counted_shmem, 0)
 }
 
 // A child of vfork or posix_spawn runs in its parent's memory until it starts its program, and
@@ -97,14 +111,15 @@ fn borrows_memory(pid: Int, starter: Path) -> Bool {
   ["VmSize:", "RssFile:"].all(label => bytes_in(child, label) == bytes_in(parent, label))
 }
 
-// A process's memory, with each shared page divided among those that share it. A process can hide
-// that figure, and then its pages count in full.
-fn proportional_size(pid: Int) -> Int {
+// A process's memory, and how much of that is shmem, with each shared page divided among those that
+// share it. A process can hide those figures, and then its pages count in full.
+fn proportional_size(pid: Int) -> (Int, Int) {
   rollup = memory_report(pid, "smaps_rollup", "Pss:") catch io.Error { reason: :denied, .. } {
-    return bytes_in(status_of(pid), "VmRSS:")
+    status = status_of(pid)
+    return (bytes_in(status, "VmRSS:"), bytes_in(status, "RssShmem:"))
   }
 
-  bytes_in(rollup, "Pss:")
+  (bytes_in(rollup, "Pss:"), bytes_in(rollup, "Pss_Shmem:"))
 }
 
 fn status_of(pid: Int) -> List<u8> { memory_report(pid, "status", "VmRSS:") }

@@ -178,3 +178,41 @@ test "a cache counts once for all that's been filled, whoever did it" (
     expect watch.look() == if total > ceiling { some(total) } else { none }
   }
 }
+
+// Looks while the machine's shared memory goes through these sizes, and once more.
+fn looks_through(sizes: [Int]) -> Int? {
+  list_trial("10")
+  set_memory(10, resident: 10)
+  var watch = Watch(100 * kib)
+  for size in sizes {
+    set_machine(shmem: size)
+    expect watch.look() is none
+  }
+
+  watch.look()
+}
+
+test "shared memory that the trial hasn't mapped isn't its own" {
+  set_maps(10, [
+    (90, "rw-s 00000000 00:01 7    /dev/zero (deleted)"),
+    (900, "rw-p 00000000 00:00 0"),
+    (900, "rw-p 00000000 00:05 4    /dev/zero"),
+    (900, "r-xp 00000000 00:1f 8    /dev/shm/render"),
+    (900, "rw-s c000000000000000 00:1f 3    /dev/kfd"),
+    (900, "rw-s 00000000 fe:00 9    /cache"),
+    (900, "r--s 00000000 00:31 9    /scenes/cave"),
+  ])
+
+  expect looks_through([0, 500]) is none
+}
+
+test "a cache counts though it replaces one that an earlier trial left" {
+  set_maps(10, [(900, "rw-s 00000000 00:1f 7    /dev/shm/cache")])
+  expect looks_through([500, 0, 500]) == 510 * kib
+}
+
+test "a process can't hide a cache by hiding its mappings" {
+  set_maps(10, [])
+  Fs.denied.push("/proc/10/maps")
+  expect looks_through([0, 500]) == 510 * kib
+}

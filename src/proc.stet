@@ -73,7 +73,7 @@ fn is_gone(failure: io.Error) -> Bool {
 type Kibibytes = Int where 0 <= it <= 1 << 46
 
 // A report that makes no sense ends the race, like one that can't be read.
-fn garbled() -> io.Error { io.error("/proc", :invalid) }
+pub fn garbled() -> io.Error { io.error("/proc", :invalid) }
 
 // Reads a line such as "VmRSS:  1708 kB". A process that's exiting has no such lines.
 pub fn bytes_in(report: [u8], label: Str) -> Int {
