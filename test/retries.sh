@@ -53,6 +53,7 @@ not_retried 'sleep 5' 'cut off'
 not_retried 'echo noise >> "$3/frame"' 'frame differs'
 not_retried 'kill -KILL $$' 'killed by signal 9'
 not_retried 'sh -c "kill -KILL \$\$"; exit' 'exit code 137'
+not_retried 'exit 245' 'rejected on s: exit code 245'
 not_retried 'python3 -c "held = b\"x\" * (100 << 20)"; exit 75' 'over the memory ceiling' \
   --memory 50M --slowdown 100
 
