@@ -114,7 +114,8 @@ spec fn has_exited_cleanly() -> Bool {
 
 spec fn has_crashed() -> Bool {
   last exec.wait_for_end returned status
-    and (status is :killed(_) or (status is :exited(code) and 128 < code < 128 + 32))
+    and (status is :killed(_)
+      or (status is :exited(code) and (0 < code - 128 < 32 or 1 < 256 - code < 32)))
 }
 
 spec fn was_seen_over(ceiling: Int) -> Bool {

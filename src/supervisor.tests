@@ -79,15 +79,17 @@ test "a command that's killed or leaves processes behind has no timing" {
   expect run(render(5s)) == :crashed("killed by signal 11")
 }
 
-test "an exit code is a crash if it's how a shell reports a signal" {
-  for code in [129, 134, 139, 159] {
+test "an exit code is a crash if it's how a shell or a wrapper reports a signal" {
+  var of_signals = Set<Int>()
+  for signal in 1..=31 { of_signals.extend([128 + signal, 256 - signal]) }
+  for code in 1..=255 {
     Exec.register("render", Script { code })
-    expect run(render(5s)) == :crashed("exit code {code}")
-  }
-
-  for code in [1, 75, 128, 160, 255] {
-    Exec.register("render", Script { code })
-    expect run(render(5s)) == :failed("exit code {code}")
+    reason = "exit code {code}"
+    if of_signals.has(code) and code != 255 {
+      expect run(render(5s)) == :crashed(reason)
+    } else {
+      expect run(render(5s)) == :failed(reason)
+    }
   }
 }
 
