@@ -1,8 +1,7 @@
 # Notes
 
 ## Open questions
-1. Should `--retries` also cover a wrong output, the memory ceiling or a crash? The ticket retries any trial that fails, but such settings could then win, which rule 4 forbids. So for now those are rejected at once, even for the current settings.
-2. Is an exit code from 129 to 159 a crash? For now it is, like death by a signal, since that's how a shell script reports one. Any other code is retried, and not just 75.
+None.
 
 ## Rules that must always hold
 1. Candidates in a round are compared on the same scenes.

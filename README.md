@@ -27,7 +27,7 @@ With `--retries N` (0 to 10, and 0 by default), a trial that fails is tried up t
 
 The trial has the outcome and the time of its last attempt, and is one trial in a record and in `trials.csv`. Starting again after a suspension uses up no retry.
 
-**A cutoff, a wrong output, going over the memory ceiling and a crash aren't retried.** A crash is death by a signal, or an exit code from 129 to 159, which is how a shell script reports one.
+**A cutoff, a wrong output, going over the memory ceiling and a crash aren't retried.** A crash is death by a signal, an exit code from 129 to 159, which is how a shell script reports one, or a code from 225 to 254, as from a wrapper that exits with minus the signal's number. Any other code, including 255, is a plain failure. **An exit code can mislead either way:** an ordinary error with one of those codes isn't retried, and a crash that's passed on as another code, such as 1, is retried, so those settings can still win.
 
 ## Carrying a race on
 With `--record DIR`, each trial is saved in that folder before the next starts, and the reference outputs are kept there too. A missing or empty folder starts a new race. It needs room for one output for each scene and one more, since a trial that fails on a full disk is rejected like any other.

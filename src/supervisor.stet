@@ -212,8 +212,9 @@ fn judge_exit(child: exec.Child, used: Duration, memory_ceiling: Int?) -> Ending
     // What was left running may have been part of the work.
     :exited(0) if had_leftovers => :failed("left processes running")
     :exited(0) => :succeeded(used)
-    // A shell script adds 128 to the signal that killed its command.
-    :exited(code) if 129 <= code <= 159 => :crashed("exit code {code}")
+    // A shell script adds 128 to the signal that killed its command, and other wrappers negate it.
+    // But -1, or 255, is a common way to report any error.
+    :exited(code) if code is 129..=159 | 225..=254 => :crashed("exit code {code}")
     :exited(code) => :failed("exit code {code}")
     :killed(signal) => :crashed("killed by signal {signal}")
     :timed_out => fail Interrupted {}
