@@ -56,6 +56,14 @@ not_retried 'sh -c "kill -KILL \$\$"; exit' 'exit code 137'
 not_retried 'exit 245' 'rejected on s: exit code 245'
 not_retried 'python3 -c "held = b\"x\" * (100 << 20)"; exit 75' 'over the memory ceiling' \
   --memory 50M --slowdown 100
+not_retried 'echo wrong > "$3/frame"; sleep 9 & exit 0' 'failed the output check' --slowdown 100
+
+# Exit code 255 in the baseline is retried, and so is the challenger's right frame with a helper left.
+at_starts '1|4' '[ $n = 4 ] || exit 255; sleep 9 & exit 0'
+tune 0 --retries 1 --slowdown 100 $race
+recommends a=0.05
+reports 'a=0.3: retrying on s in 1s: exit code 255'
+reports 'a=0.05: retrying on s in 1s: left processes running'
 
 # The budget is spent in a wait. The next run needs one or both of its retries.
 at_starts '3|4|5' "$no_licence"
