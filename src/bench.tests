@@ -255,3 +255,32 @@ test "whatever modes a trial leaves, it's judged and cleared away" (modes: Modes
     io.remove_tree("/tmp/race")
   })
 }
+
+data Attempt { has_licence: Bool, is_right: Bool, leaves_helper: Bool }
+type Attempts = List<Attempt> where 1 <= it.size <= 4
+
+test "no retry makes up for a wrong output from a command that exited with 0" (attempts: Attempts) {
+  with_bench(check: none, (edit bench) => {
+    expect bench.render("old", "cave", "picture") is :finished(_)
+    bench.setup.retries = attempts.size - 1
+    for attempt in attempts {
+      picture = if attempt.is_right { "picture" } else { "noise" }
+      code = if attempt.has_licence { 0 } else { 75 }
+      Exec.register_once("render", Script { code, steps: [:stdout(picture)] })
+    }
+
+    decider = attempts.find_where(
+      tried => tried.has_licence and not (tried.is_right and tried.leaves_helper)
+    )
+    for attempt in attempts[..(decider else bench.setup.retries) + 1] {
+      Exec.killed_leftovers.answer_next(attempt.leaves_helper)
+    }
+
+    answer = bench.run(named("new"), "cave", 5s)
+    match decider {
+      some(at) if attempts[at].is_right => expect answer is :ok(:finished(_))
+      some(_) => expect answer == :ok(:rejected("cave", :wrong_output("stdout differs")))
+      none => expect answer is :ok(:rejected(_, :failed(_)))
+    }
+  })
+}
