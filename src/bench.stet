@@ -9,6 +9,8 @@ import ./supervisor
 import ./template
 import ./trial { Bench, Outcome, Stage }
 
+const left_processes = "left processes running"
+
 pub type Retries = Int where 0 <= it <= 10
 
 // `check` is a shell line that takes the place of comparing outputs byte for byte.
@@ -62,7 +64,7 @@ spec fn failures() -> Int {
 }
 
 spec fn has_at_worst_failed() -> Bool {
-  (every supervisor.run returned ending { ending is :succeeded(_) | :failed(_) })
+  (every supervisor.run returned ending { ending is :succeeded(_) | :left_processes | :failed(_) })
     and every CommandBench.output_problem returned problem { problem is none }
 }
 
@@ -195,7 +197,9 @@ fn CommandBench.run_trial(edit self, candidate: Candidate, scene: Str, limit: Du
   }
 
   claim before CommandBench.output_problem(bench, checked) {
-    checked == scene and identical(bench, old self) and supervisor.run returned :succeeded(_)
+    checked == scene
+      and identical(bench, old self)
+      and (supervisor.run returned :succeeded(_) or supervisor.run returned :left_processes)
   }
 
   // The first job is the command for this candidate and scene, under the trial's limits.
@@ -213,6 +217,12 @@ fn CommandBench.run_trial(edit self, candidate: Candidate, scene: Str, limit: Du
           result == :rejected(scene, :wrong_output(problem))
         } else {
           result == :finished(elapsed)
+        }
+      :left_processes => last CommandBench.output_problem returned found
+        and if found is some(problem) {
+          result == :rejected(scene, :wrong_output(problem))
+        } else {
+          result is :rejected(_, :failed(_))
         }
       :out_of_time => result is :cut_off
       :over_memory(_) => result is :rejected(_, :over_memory(_))
@@ -233,6 +243,11 @@ fn CommandBench.run_trial(edit self, candidate: Candidate, scene: Str, limit: Du
   io.make_folders(@out(), durable: false)
   time = match @run_job(@job(candidate, scene, limit)) {
     :succeeded(elapsed) => elapsed
+    :left_processes => {
+      reason = @with_last_message(left_processes)  // A check writes over the log.
+      if @output_problem(scene) is some(problem) { return :rejected(scene, :wrong_output(problem)) }
+      return :rejected(scene, :failed(reason))
+    }
     :out_of_time => return :cut_off
     :over_memory(bytes) => return :rejected(scene, :over_memory(bytes))
     :failed(detail) => return :rejected(scene, :failed(@with_last_message(detail)))
@@ -378,6 +393,7 @@ fn CommandBench.run_check(self, line: Str, scene: Str, reference: Path) -> Text?
     ending = @run_job(job) catch supervisor.Suspended(_) { continue }
     return match ending {
       :succeeded(_) => none
+      :left_processes => @with_last_message(left_processes)
       :failed(detail) | :crashed(detail) => @with_last_message(detail)
       :out_of_time => "timed out after {@setup.check_limit.seconds()}s"
       :over_memory(_) => panic("a check has no memory ceiling")

@@ -6,6 +6,7 @@ import ./memory
 
 pub type Ending =
   | succeeded(Duration)
+  | left_processes  // It exited with 0 in time, but what it left had to be killed.
   | out_of_time
   | over_memory(bytes: Int)
   | failed(Text)
@@ -134,10 +135,13 @@ fn watch(child: exec.Child, started: MonotonicTime, job: Job, resumes: SignalQue
         and time == now - started
         and time < job.time_limit
         and if job.memory_ceiling is some(ceiling) { not was_seen_over(ceiling) }
+      :left_processes =>
+        last exec.wait_for_end returned :exited(0) and last Exec.killed_leftovers returned true
       :out_of_time => now - started >= job.time_limit
       :over_memory(bytes) =>
         job.memory_ceiling is some(ceiling) and was_seen_over(ceiling) and bytes > ceiling
-      :failed(_) => exec.wait_for_end called and not has_exited_cleanly() and not has_crashed()
+      :failed(_) =>
+        last exec.wait_for_end returned :exited(code) and code != 0 and not has_crashed()
       :crashed(_) => has_crashed()
     }
   }
@@ -210,7 +214,7 @@ fn judge_exit(child: exec.Child, used: Duration, memory_ceiling: Int?) -> Ending
   had_leftovers = Exec.killed_leftovers(child)
   match exec.wait_for_end(child) {
     // What was left running may have been part of the work.
-    :exited(0) if had_leftovers => :failed("left processes running")
+    :exited(0) if had_leftovers => :left_processes
     :exited(0) => :succeeded(used)
     // A shell script adds 128 to the signal that killed its command, and other wrappers negate it.
     // But -1, or 255, is a common way to report any error.

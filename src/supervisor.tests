@@ -74,7 +74,7 @@ test "a command that exits with 0 after it was told to stop has no timing" {
 test "a command that's killed or leaves processes behind has no timing" {
   Exec.register("render", Script {})
   Exec.killed_leftovers.answer_next(true)
-  expect run(render(5s)) == :failed("left processes running")
+  expect run(render(5s)) == :left_processes
   Exec.wait.answer_next(:killed(11))
   expect run(render(5s)) == :crashed("killed by signal 11")
 }
