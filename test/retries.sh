@@ -57,6 +57,16 @@ not_retried 'exit 245' 'rejected on s: exit code 245'
 not_retried 'python3 -c "held = b\"x\" * (100 << 20)"; exit 75' 'over the memory ceiling' \
   --memory 50M --slowdown 100
 not_retried 'echo wrong > "$3/frame"; sleep 9 & exit 0' 'failed the output check' --slowdown 100
+not_retried 'trap "exit 75" TERM; sleep 9 & wait' 'cut off'
+
+# In these, a helper outlasts the challenger's time limit.
+at_starts 3 'sleep 9 & exit 75'
+tune 0 --retries 1 $race
+recommends a=0.05
+reports 'a=0.05: retrying on s in 1s: exit code 75'
+
+not_retried 'sleep 9 & exit 245' 'rejected on s: exit code 245'
+not_retried 'sleep 9 & kill -KILL $$' 'killed by signal 9'
 
 # Exit code 255 in the baseline is retried, and so is the challenger's right frame with a helper left.
 at_starts '1|4' '[ $n = 4 ] || exit 255; sleep 9 & exit 0'
