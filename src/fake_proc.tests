@@ -63,3 +63,8 @@ pub fn set_thread(pid: Int, thread: Int, status: Str, rollup: Str) {
     write(folder, "smaps_rollup", rollup)
   }
 }
+
+// `status` is the wait status of a process that has exited, or the signal that stopped it.
+pub fn set_state(pid: Int, state: Str, status: Int = 0) {
+  write("/proc/{pid}", "stat", "{pid} (a) b) {state} 1 1 1 0 {"0 ".repeat(44)}{status}\n")
+}

@@ -4,7 +4,7 @@ import sim
 import sockets { FakeSignals }
 import system { FakeDisk }
 import unix { FakeProcess }
-import ./fake_proc { kib, list_children, list_trial, set_machine, set_memory, tracker }
+import ./fake_proc { kib, list_children, list_trial, set_machine, set_memory, set_state, tracker }
 
 with Exec, Scripts = FakeExec.new(),
   Process = FakeProcess.new(),
@@ -231,4 +231,34 @@ test "a trial that only shrinks stays under the ceiling" (start: Gap, gap: Gap) 
 test "a trial that holds steady is seldom disturbed" {
   expect run_farm(4s, ceiling: 6 * gib, () => {}) == :succeeded(4s)
   expect Fs.read.calls.count(call => call.result is some(answer) and is_share(answer)) == 16
+}
+
+test "an error within the limit stands, whatever it leaves" {
+  sim.set_max_delay(0ms)
+  (exit, linger) = (each(0s, 1.5s, 1999ms, 2001ms, 3s), each(0s, 2ms, 1s))
+  (code, verdict) = each((75, Ending.failed("exit code 75")), (139, :crashed("exit code 139")))
+
+  // As for a real tree, the fake only ends with its last helper.
+  Exec.register("render", Script { code, steps: [:sleep(exit + linger)] })
+  Exec.pid.answer_next(10)
+  set_state(10, "S")
+  (ending, _) = tasks.all(
+    () => run(render(2s)),
+    () => {
+      _ = tasks.sleep(exit)
+      set_state(10, "Z", status: code << 8)
+    },
+  )
+
+  expect ending == if exit < 2s { verdict } else { :out_of_time }
+}
+
+test "a helper that outlasts the limit is cut off after a clean exit, and hides no peak" {
+  (code, expected) = each((0, Ending.out_of_time), (75, :over_memory(101 * kib)))
+  Exec.register("render", Script { code, steps: [:sleep(1s)], resource_usage: (0, 0, 101 * kib) })
+  Exec.pid.answer_next(10)
+  list_trial("10")
+  set_state(10, "Z", status: code << 8)
+  expect run(Job { ..render(0.5s), memory_ceiling: 100 * kib }) == expected
+  expect Exec.signals.has(:term) == (code == 0)
 }
