@@ -32,6 +32,7 @@ None.
 - A trial fails the output check if it removes its output folder, or puts a file or a link in its place.
 - An attempt fails if it can't be started, exits with a code other than 0, or leaves a process running for over a second after it exits. The trial is rejected if it has no retry left, or if the attempt crashed. Its time runs until its last process ends.
 - An attempt that exits with 0 has its output checked even if it leaves a process running, unless it's cut off first. One that exits with an error never has.
+- An error counts as within the time limit if the command had exited by the time that the tuner came to cut it off. What it left then has its second, even past the limit, and is still held to the memory ceiling.
 - `retrying` is reported before the wait, so a run that's stopped in the wait has reported a retry that never began. Time for which the tuner is suspended counts toward the wait.
 - One process's peak counts against the memory ceiling at once. A total for several has to be over it in two counts in a row, and the second is scaled down by as much as the trial grew or shrank while it was counted.
 - If a process hides its memory map, as a set-id program does, its pages count in full, and so does all the shared memory that the machine has gained in the trial.

@@ -65,6 +65,7 @@ pub fn set_thread(pid: Int, thread: Int, status: Str, rollup: Str) {
 }
 
 // `status` is the wait status of a process that has exited, or the signal that stopped it.
-pub fn set_state(pid: Int, state: Str, status: Int = 0) {
-  write("/proc/{pid}", "stat", "{pid} (a) b) {state} 1 1 1 0 {"0 ".repeat(44)}{status}\n")
+pub fn set_state(pid: Int, state: Str, status: Int = 0, threads: Int = 1) {
+  numbers = "1 1 1 0 {"0 ".repeat(12)}{threads} {"0 ".repeat(31)}{status}"
+  write("/proc/{pid}", "stat", "{pid} (a) b) {state} {numbers}\n")
 }

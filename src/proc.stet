@@ -44,6 +44,23 @@ fn children_of(pid: Int) -> Processes {
   children
 }
 
+// `status` is the wait status of a process that has exited.
+pub data Stat { has_exited: Bool, status: Int }
+
+// Returns none if the process is gone.
+pub fn stat_of(pid: Int) -> Stat? {
+  report = read_unless_gone("/proc/{pid}/stat")
+  if report.is_empty() { return none }
+
+  // These are the fields from the third on. The second is a name, which may hold anything.
+  fields = (report.cut_last(')').1 else fail garbled()).words().list()
+  status = fields.get(49)?.to_int() else fail garbled()
+  (state, threads) = (fields[0], fields[17])
+
+  // The state is that of the main thread, which others may outlive.
+  Stat { has_exited: state == "Z" and threads == "1", status }
+}
+
 // Once a process's main thread has exited, only its other threads' reports have its memory.
 pub fn memory_report(pid: Int, name: Str, label: Str) -> List<u8> {
   own = read_unless_gone("/proc/{pid}/{name}")

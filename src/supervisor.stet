@@ -3,6 +3,7 @@ import exec
 import sockets { SignalQueue }
 import tasks
 import ./memory
+import ./proc
 
 pub type Ending =
   | succeeded(Duration)
@@ -119,6 +120,10 @@ spec fn has_crashed() -> Bool {
       or (status is :exited(code) and (0 < code - 128 < 32 or 1 < 256 - code < 32)))
 }
 
+spec fn was_seen_to_exit() -> Bool {
+  has_exited_with_error returned true or Exec.has_ended returned true
+}
+
 spec fn was_seen_over(ceiling: Int) -> Bool {
   memory.Watch.look returned some(_)
     or any Exec.resource_usage returned :ok(_, _, some(peak)) { peak > ceiling }
@@ -127,7 +132,7 @@ spec fn was_seen_over(ceiling: Int) -> Bool {
 // Returns as soon as the ending is known, which may be while the command is still running.
 fn watch(child: exec.Child, started: MonotonicTime, job: Job, resumes: SignalQueue) -> Ending {
   // A command only succeeds if it exited with 0 by itself, in time, and was never seen over the
-  // ceiling. It's only turned down for breaking one of those rules.
+  // ceiling. It's only turned down for breaking one of those rules, and an error is never a cutoff.
   claim Exec.signal never called
   claim if succeeds {
     last Clock.monotonic returned now and match result {
@@ -138,6 +143,8 @@ fn watch(child: exec.Child, started: MonotonicTime, job: Job, resumes: SignalQue
       :left_processes =>
         last exec.wait_for_end returned :exited(0) and last Exec.killed_leftovers returned true
       :out_of_time => now - started >= job.time_limit
+        and (exec.wait_for_end returned :exited(0)
+          or (last has_exited_with_error returned false and last Exec.has_ended returned false))
       :over_memory(bytes) =>
         job.memory_ceiling is some(ceiling) and was_seen_over(ceiling) and bytes > ceiling
       :failed(_) =>
@@ -152,9 +159,10 @@ fn watch(child: exec.Child, started: MonotonicTime, job: Job, resumes: SignalQue
       and after Exec.has_ended returned true { Clock.monotonic called }
   }
 
-  // No wait is allowed more than the time that's left.
+  // No wait is allowed more than the time that's left, until the command has exited.
   claim before wait_up_to(_, allowed, _) {
-    last Clock.monotonic returned now and allowed <= job.time_limit - (now - started)
+    was_seen_to_exit()
+      or (last Clock.monotonic returned now and allowed <= job.time_limit - (now - started))
   }
 
   // Under a ceiling, it's looked at before each wait, no wait is over half a second, and its peak
@@ -174,8 +182,10 @@ fn watch(child: exec.Child, started: MonotonicTime, job: Job, resumes: SignalQue
     last Exec.has_ended returned true and exec.wait_for_end never called
   }
 
+  var has_exited = false
   var memory_watch = job.memory_ceiling.map(ceiling => memory.Watch(ceiling))
   loop {
+    invariant not has_exited or was_seen_to_exit()
     invariant job.memory_ceiling is none
       or memory.Watch.look.calls.size >= Exec.wait_without_reaping.calls.size
 
@@ -184,17 +194,27 @@ fn watch(child: exec.Child, started: MonotonicTime, job: Job, resumes: SignalQue
     // The clock is read second, so a timing is never shorter than the run.
     has_ended = Exec.has_ended(child)
     used = Clock.monotonic() - started
-    if used >= job.time_limit { return :out_of_time }
-    if has_ended { return judge_exit(child, used, job.memory_ceiling) }
+    if has_ended { return judge_exit(child, used, job) }
+    if used >= job.time_limit and not has_exited {
+      has_exited = has_exited_with_error(child) or Exec.has_ended(child)
+      if not has_exited { return :out_of_time }
+    }
 
-    var timeout = job.time_limit - used
+    // An error stands, and what the command left is gone within the grace period.
+    limit = if has_exited { forever } else { job.time_limit }
+    var timeout = limit - used
     if edit memory_watch is some(watcher) {
       if watcher.look() is some(bytes) { return :over_memory(bytes) }
-      timeout = min(job.time_limit - (Clock.monotonic() - started), watcher.rest)
+      timeout = min(limit - (Clock.monotonic() - started), watcher.rest)
     }
 
     wait_up_to(child, timeout, resumes)
   }
+}
+
+// The command's own process stays listed, as a zombie, until the rest of its tree has ended.
+fn has_exited_with_error(child: exec.Child) -> Bool {
+  proc.stat_of(Exec.pid(child)) is some(stat) and stat.has_exited and stat.status != 0
 }
 
 fn wait_up_to(child: exec.Child, timeout: Duration, resumes: SignalQueue) {
@@ -205,14 +225,15 @@ fn wait_up_to(child: exec.Child, timeout: Duration, resumes: SignalQueue) {
   if signal is not none { fail Suspended {} }
 }
 
-fn judge_exit(child: exec.Child, used: Duration, memory_ceiling: Int?) -> Ending {
+fn judge_exit(child: exec.Child, used: Duration, job: Job) -> Ending {
   // The kernel's record of the peak catches a spike that came after the last look.
-  if memory_ceiling is some(ceiling) and Exec.resource_usage(child) is :ok(_, _, some(peak)) {
+  if job.memory_ceiling is some(ceiling) and Exec.resource_usage(child) is :ok(_, _, some(peak)) {
     if peak > ceiling { return :over_memory(peak) }
   }
 
   had_leftovers = Exec.killed_leftovers(child)
   match exec.wait_for_end(child) {
+    :exited(0) if used >= job.time_limit => :out_of_time
     // What was left running may have been part of the work.
     :exited(0) if had_leftovers => :left_processes
     :exited(0) => :succeeded(used)

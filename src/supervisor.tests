@@ -262,3 +262,11 @@ test "a helper that outlasts the limit is cut off after a clean exit, and hides 
   expect run(Job { ..render(0.5s), memory_ceiling: 100 * kib }) == expected
   expect Exec.signals.has(:term) == (code == 0)
 }
+
+test "a command that's stopped, or has only lost its main thread, is still cut off" {
+  Exec.register("render", Script { code: 75, steps: [:sleep(1h)] })
+  Exec.pid.answer_next(10)
+  (state, threads) = each(("T", 1), ("Z", 2))
+  set_state(10, state, status: 19, threads)
+  expect run(render(2s)) == :out_of_time
+}
