@@ -582,3 +582,28 @@ test "a record from before there were retries carries on, as a race with 0" {
     expect Exec.calls.size == 2 and run_command(line).stdout == "t=2\n"
   })
 }
+
+type Visit = patient | on_a_budget | interrupted | killed
+type Visits = List<Visit> where it.size <= 4
+
+test "however runs come and go, none starts a trial beside an earlier one" (visits: Visits) {
+  with_farm(() => {
+    expect run_command("--budget 15 " + recorded).exit_code == 3
+    survivor = io.open_to_write("r/log")
+    (before, starts) = (files(), Exec.calls.size)
+    for visit in visits + [:patient] {
+      tuner = start_command(if visit is :on_a_budget { "--budget 2 " + recorded } else { recorded })
+      _ = tasks.sleep(1s)
+      if visit is :interrupted { tuner.signal(:term) }
+      if visit is :killed { tuner.signal(:kill) }
+      code = tuner.wait_for_exit(10s)
+      expect Exec.calls.size == starts and files() == before and tuner.stdout() == ""
+      if visit is :patient | :on_a_budget { expect code == 1 and tuner.stderr().contains("in use") }
+    }
+
+    tuner = start_command(recorded)
+    _ = tasks.sleep(4s)
+    _ = take survivor
+    expect tuner.wait_for_exit(1h) == 0 and tuner.stdout() == "t=2\n"
+  })
+}
