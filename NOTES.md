@@ -16,6 +16,7 @@ None.
 10. A record is only ever used for the race that made it.
 11. A failed attempt's time, and the wait after it, are never part of any timing.
 12. Without `--retries`, a trial that fails isn't tried again in that run.
+13. No trial starts while one from an earlier run is seen to be running.
 
 ## Other rules
 - A tie in a round goes to the candidate that ran first. Later rounds run the fastest first, and reuse no earlier timings.
@@ -51,7 +52,8 @@ None.
 - With `--record`, those paths have their links resolved, so it doesn't matter how the folder is spelled. The latest trial's output is removed at the end of a run, and the references stay.
 - A pass is decided once both sides have finished every scene, or the challenger has been cut off or rejected.
 - A shutdown may reach a trial before the tuner, so a rejection is only recorded if no signal stops the run in the next 0.2 s. A finished trial waits a hundredth of its time, up to the same.
-- After `kill -9`, the next run waits up to 5 s for the killed trial's processes to let go of their standard error. That can only be seen on a local disk.
+- A budget or a signal can cut short the wait for an earlier run's trial, and the record is then refused as `in use`. A finished race doesn't wait, and isn't refused.
+- A run that ends while a trial's log is still held open leaves that log and its output in the record's folder.
 - A size is compared with the record's by its value, so `1G` is `1024M`. Writing `--try` another way is the same race, so long as each setting has the same values in the same order. The order of the settings is that of `--current`.
 - The number after `resuming` includes the trials of an undecided pass.
 - An unfinished race needs all its recorded references, and a finished one needs none. A reference is gone if any of its files is. Without `--check`, an extra file or one of another size is damage too.

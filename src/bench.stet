@@ -1,8 +1,11 @@
 // The real bench, which runs the user's command and checks its output.
 import exec
+import file_details
 import io
 import tasks
+import unix
 import ./outputs
+import ./proc
 import ./progress
 import ./space { Candidate }
 import ./supervisor
@@ -152,12 +155,25 @@ pub fn CommandBench.reference(self, scene: Str) -> Path? {
 fn reference_path(folder: Path, number: Size) -> Path { "{folder}/reference-{number}" }
 
 // A killed tuner's trial is killed too, but a large process takes a while to die, and keeps its
-// memory and its locks until then. It also keeps the log open.
-pub fn CommandBench.wait_for_earlier_job(self, limit: Duration) {
-  give_up = Clock.monotonic() + limit
-  while io.is_open_for_writing(@log()) == true and Clock.monotonic() < give_up {
-    if tasks.sleep(10ms) is not :woke { return }
+// memory and its locks until then. Returns false if it's still there.
+pub fn CommandBench.wait_for_earlier_job(self, limit: Duration) -> Bool {
+  claim if succeeds {
+    last CommandBench.has_running_job returned is_running and result != is_running
   }
+
+  give_up = Clock.monotonic() + limit
+  while @has_running_job() {
+    if Clock.monotonic() >= give_up or tasks.sleep(10ms) is not :woke { return false }
+  }
+
+  true
+}
+
+// A job's processes keep the log open. So does the tuner, if the user has sent its output there.
+pub fn CommandBench.has_running_job(self) -> Bool {
+  if io.is_open_for_writing(@log()) != true { return false }
+  inode = file_details.metadata(@log(), follow: false)?.inode
+  not proc.open_files(Process.pid()).any(own => own.inode == inode)
 }
 
 // Removes the latest trial's files, and any reference from a trial that didn't count.

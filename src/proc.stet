@@ -23,8 +23,10 @@ pub fn trial_processes() -> Processes {
   found
 }
 
-fn threads_of(pid: Int) -> List<Text> {
-  io.list_names("/proc/{pid}/task") catch e {
+fn threads_of(pid: Int) -> List<Text> { list_unless_gone("/proc/{pid}/task") }
+
+fn list_unless_gone(folder: Path) -> List<Text> {
+  io.list_names(folder) catch e {
     if not is_gone(e) { fail e }
     []
   }
@@ -59,6 +61,24 @@ pub fn stat_of(pid: Int) -> Stat? {
 
   // The state is that of the main thread, which others may outlive.
   Stat { has_exited: state == "Z" and threads == "1", status }
+}
+
+pub data OpenFile { inode: Int }
+
+// A process can hide these, and Linux before 5.14 doesn't say which files they are.
+pub fn open_files(pid: Int) -> List<OpenFile> {
+  folder: Path = "/proc/{pid}/fdinfo"
+  (list_unless_gone(folder)
+      .filter_map(
+        name => open_file(read_unless_gone("{folder}/{name}"))
+      )) catch io.Error { reason: :denied, .. } {
+    []
+  }
+}
+
+fn open_file(report: [u8]) -> OpenFile? {
+  ["pos:", _, "flags:", _, "mnt_id:", _, "ino:", inode, ..] = report.words().list() else return none
+  OpenFile { inode: try inode.to_int() }
 }
 
 // Once a process's main thread has exited, only its other threads' reports have its memory.

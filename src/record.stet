@@ -29,13 +29,20 @@ pub type Record {
   journal: Journal,
 }
 
-pub type Refusal = not_a_record | different_race(changes: List<Text>) | in_use | damaged(Text)
+pub type Refusal =
+  | not_a_record
+  | different_race(changes: List<Text>)
+  | in_use
+  | still_running
+  | damaged(Text)
 
 pub fn Refusal.message(self) -> Text {
   match self {
     :not_a_record => "what --record names is not a record, and isn't an empty folder"
     :different_race(changes) => "the record is of a different race: {changes.join("; ")}"
     :in_use => "the record is in use by another tuner"
+    :still_running =>
+      "the record is in use: a trial or a check from an earlier run is still running"
     :damaged(detail) => "the record is damaged: {detail}"
   }
 }
@@ -43,7 +50,7 @@ pub fn Refusal.message(self) -> Text {
 pub fn Refusal.exit_code(self) -> u8 {
   match self {
     :not_a_record | :different_race(_) => 2
-    :in_use | :damaged(_) => 1
+    :in_use | :still_running | :damaged(_) => 1
   }
 }
 

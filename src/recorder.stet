@@ -10,7 +10,7 @@ import ./space { Candidate }
 import ./spreadsheet
 import ./trial { Bench, Outcome, Stage }
 
-// A process that has outlived a killed tuner by this long has got away, and isn't waited for.
+// A process that has outlived a killed tuner by this long has got away, and the record is refused.
 const earlier_job_limit = 5s
 
 // The folder isn't changed until a trial has to be run, since the record may yet be refused.
@@ -30,6 +30,7 @@ pub fn Recorder.new(take kept: Record, deadline: MonotonicTime) -> Recorder {
   claim result.record.entries == old kept.entries
     and result.standing == old kept.standing_count()
     and result.replayed == 0
+    and result.phase is :replaying
 
   finished =
     kept.entries.filter(entry => entry.outcome is :finished(_)).map(entry => entry.trial.scene)
@@ -41,6 +42,8 @@ pub fn Recorder.new(take kept: Record, deadline: MonotonicTime) -> Recorder {
     record: kept,
   }
 }
+
+spec fn has_found_no_job() -> Bool { last CommandBench.wait_for_earlier_job returned true }
 
 pub Recorder is Bench {
   fn begin(edit self, stage: Stage) { @stage = stage }
@@ -67,10 +70,14 @@ pub Recorder is Bench {
       Recorder.run_and_save returned result
     }
 
+    // This run's first trial only starts once no earlier one is seen to be running.
+    claim before Recorder.run_and_save { old @phase is :running or has_found_no_job() }
+    claim if @phase is :running { old @phase is :running or has_found_no_job() }
+
     wanted = Trial { stage: @stage, candidate, scene, limit }
     {
       if @replayed < @standing { return :ok(@replay(wanted)) }
-      if @phase is :replaying { @take_over() }
+      if @phase is not :running { @take_over() }
       @run_and_save(wanted)
     } catch e {
       match e {
@@ -113,10 +120,14 @@ fn Recorder.confirm_references(edit self) {
 // Clears away what the last run left unfinished.
 fn Recorder.take_over(edit self) {
   @confirm_references()
+  if not @bench.wait_for_earlier_job(min(earlier_job_limit, @deadline - Clock.monotonic())) {
+    @phase = :refused
+    fail Refusal.still_running
+  }
+
   @phase = :running
   if @standing < @record.entries.size { progress.say("  It wasn't decided, so it begins again") }
   @record.trim()
-  @bench.wait_for_earlier_job(min(earlier_job_limit, @deadline - Clock.monotonic()))
   @bench.clear_leftovers()
 }
 
@@ -193,7 +204,13 @@ pub fn Recorder.confirm_end(edit self) {
 pub fn Recorder.close(self) {
   if @phase is :refused { return }
   tasks.uncanceled(forever, () => {
-    @bench.clear_leftovers() catch e { progress.say("racetune: files were left behind: {e}") }
+    {
+      // Without its log, the next run couldn't see a job that has got away.
+      if not @bench.has_running_job() { @bench.clear_leftovers() }
+    } catch e {
+      progress.say("racetune: files were left behind: {e}")
+    }
+
     spreadsheet.save(@record) catch e { progress.say("racetune: the table wasn't written: {e}") }
   })
 }
