@@ -18,6 +18,29 @@ PROGRAM=./in_terminal
 echo 'eval "$STEP"; sleep "$1"; echo "$2"' > render
 race='--passes 1 --current a=0.5 --try a=0 s -- sh render {a} {scene}'
 
-export STEP='stty -echo < /dev/tty'
-tune 1 $race
-reports 'the current settings were rejected on s: stuck at the terminal'
+# Linux stops the whole trial, or only a part of it, or leaves it waiting for a key.
+export STEP
+for use in 'stty -echo < /dev/tty' 'read key < /dev/tty' 'bash --norc -ic true' \
+  'timeout 60 head -1 /dev/tty' 'trap : TTOU; stty -echo < /dev/tty' \
+  'python3 -c "import select; select.select([open(\"/dev/tty\")], [], [])"'
+do
+  STEP=$use
+  tune 1 $race
+  reports 'the current settings were rejected on s: stuck at the terminal'
+
+  STEP=
+  tune 1 --check "$use" $race
+  reports 'failed the output check: stuck at the terminal'
+done
+
+# It's a failure like any other, even with a time limit of under a second.
+STEP='[ "$1" != 0 ] || ! mkdir once || read key < /dev/tty'
+tune 0 --retries 1 --slowdown 1 $race
+recommends a=0
+reports 'a=0: retrying on s in 1s: stuck at the terminal'
+
+# Writing to the terminal is fine, and so is a pause of the command's own.
+STEP='exec 3> /dev/tty; echo hello >&3
+if mkdir paused; then (sleep 4; kill -CONT $$) & kill -STOP $$; fi'
+tune 0 $race
+recommends a=0
