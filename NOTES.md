@@ -7,7 +7,7 @@ None.
 1. Candidates in a round are compared on the same scenes.
 2. A trial that was cut off never counts as a finished timing.
 3. No candidate is cut off while it could still qualify, and it's the better half that advances.
-4. Settings that fail the output check, go over the memory ceiling or crash can't win.
+4. Within README.md's limits, settings that crash, write a wrong output or stay over the memory ceiling for seconds can't win.
 5. My current settings stay recommended unless the final comparison beats them.
 6. Only one trial runs at a time, and nothing that a trial or a check started outlives it.
 7. Time for which the tuner was suspended never counts for or against any settings.
@@ -17,6 +17,7 @@ None.
 11. A failed attempt's time, and the wait after it, are never part of any timing.
 12. Without `--retries`, a trial that fails isn't tried again in that run.
 13. No trial starts while one from an earlier run is seen to be running.
+14. The race never waits in silence on a command that's stuck at the terminal.
 
 ## Other rules
 - A tie in a round goes to the candidate that ran first. Later rounds run the fastest first, and reuse no earlier timings.
@@ -31,7 +32,7 @@ None.
 - An absolute symbolic link into the output folder is made relative before the check. One with `..` in it fails the check, as does a link that loops.
 - Permissions aren't compared, and the owner is given full rights to each folder in an output. Without `--check`, a file that can't be read fails the check.
 - A trial fails the output check if it removes its output folder, or puts a file or a link in its place.
-- An attempt fails if it can't be started, exits with a code other than 0, or leaves a process running for over a second after it exits. The trial is rejected if it has no retry left, or if the attempt crashed. Its time runs until its last process ends.
+- An attempt fails if it can't be started, exits with a code other than 0, is stuck at the terminal, or leaves a process running for over a second after it exits. The trial is rejected if it has no retry left, or if the attempt crashed. Its time runs until its last process ends.
 - An attempt that exits with 0 has its output checked even if it leaves a process running, unless it's cut off first. One that exits with an error never has.
 - An error counts as within the time limit if the command had exited by the time that the tuner came to cut it off. What it left then has its second, even past the limit, and is still held to the memory ceiling.
 - `retrying` is reported before the wait, so a run that's stopped in the wait has reported a retry that never began. Time for which the tuner is suspended counts toward the wait.
@@ -45,6 +46,7 @@ None.
 - The winner has to beat the margin in every pass, so on a noisy machine a small real gain may be turned down.
 - The final retimes the challenger in full, up to the `--slowdown` limit, even once it has lost the pass.
 - Trials don't run in a control group. So the memory ceiling has the limits that README.md gives, and a command that kills its parent can leave processes running.
+- From a terminal, a process that's stopped for three seconds is taken to be stuck there if Linux doesn't say which signal stopped it, as for a set-id program or on an older kernel.
 - Commands get no standard input. Sizes are in powers of 1,024.
 - Without `--record`, outputs are kept in a folder under $TMPDIR, which needs room for one for each scene and one more. It's removed at the end, and after SIGINT, SIGTERM or SIGHUP.
 - `{out}`, `$OUT` and `$REFERENCE` are absolute paths, even if $TMPDIR is relative. Commands inherit $TMPDIR itself as it is.

@@ -65,7 +65,7 @@ pub fn set_thread(pid: Int, thread: Int, status: Str, rollup: Str) {
 }
 
 // `status` is the wait status of a process that has exited, or the signal that stopped it.
-pub fn set_state(pid: Int, state: Str, status: Int = 0, threads: Int = 1) {
-  numbers = "1 1 1 0 {"0 ".repeat(12)}{threads} {"0 ".repeat(31)}{status}"
+pub fn set_state(pid: Int, state: Str, status: Int = 0, threads: Int = 1, terminal: Int = 0) {
+  numbers = "1 1 1 {terminal} {"0 ".repeat(12)}{threads} {"0 ".repeat(31)}{status}"
   write("/proc/{pid}", "stat", "{pid} (a) b) {state} {numbers}\n")
 }

@@ -46,8 +46,11 @@ fn children_of(pid: Int) -> Processes {
   children
 }
 
-// `status` is the wait status of a process that has exited.
-pub data Stat { has_exited: Bool, status: Int }
+pub type State = running | stopped | exited
+
+// `status` is the wait status of a process that has exited, or the signal that stopped it. It's 0
+// if Linux won't say. `terminal` is the number of its controlling terminal.
+pub data Stat { state: State, status: Int, terminal: Int? }
 
 // Returns none if the process is gone.
 pub fn stat_of(pid: Int) -> Stat? {
@@ -57,13 +60,28 @@ pub fn stat_of(pid: Int) -> Stat? {
   // These are the fields from the third on. The second is a name, which may hold anything.
   fields = (report.cut_last(')').1 else fail garbled()).words().list()
   status = fields.get(49)?.to_int() else fail garbled()
-  (state, threads) = (fields[0], fields[17])
+  terminal = fields[4].to_int() else fail garbled()
+  (letter, threads) = (fields[0], fields[17])
 
-  // The state is that of the main thread, which others may outlive.
-  Stat { has_exited: state == "Z" and threads == "1", status }
+  // The letter is that of the main thread, which others may outlive.
+  state: State = match letter {
+    "Z" if threads == "1" => :exited
+    "Z" if has_stopped_thread(pid) => :stopped
+    "T" => :stopped
+    else => :running
+  }
+
+  Stat { state, status, terminal: if terminal == 0 { none } else { terminal } }
 }
 
-pub data OpenFile { inode: Int }
+fn has_stopped_thread(pid: Int) -> Bool {
+  threads_of(pid)
+    .any(thread => read_unless_gone("/proc/{pid}/task/{thread}/status").contains("State:\tT"))
+}
+
+// These are in the order of O_RDONLY, O_WRONLY and O_RDWR.
+pub type Access = reading | writing | both
+pub data OpenFile { mount: Int, inode: Int, access: Access }
 
 // A process can hide these, and Linux before 5.14 doesn't say which files they are.
 pub fn open_files(pid: Int) -> List<OpenFile> {
@@ -77,8 +95,25 @@ pub fn open_files(pid: Int) -> List<OpenFile> {
 }
 
 fn open_file(report: [u8]) -> OpenFile? {
-  ["pos:", _, "flags:", _, "mnt_id:", _, "ino:", inode, ..] = report.words().list() else return none
-  OpenFile { inode: try inode.to_int() }
+  ["pos:", _, "flags:", flags, "mnt_id:", mount, "ino:", inode, ..] =
+    report.words().list() else return none
+  access = try Access.all.get((try flags.parse_digits(8)) & 3)
+  OpenFile { mount: try mount.to_int(), inode: try inode.to_int(), access }
+}
+
+// `device` is written as in a process's maps, such as "00:1f".
+pub data Mount { id: Int, device: Text, path: Text, is_tmpfs: Bool }
+
+pub fn mounts() -> List<Mount> {
+  io.read("/proc/{Process.pid()}/mountinfo").utf8_lossy().lines().map(line => {
+    [id, _, device, _, path, ..] = line.words().list() else fail garbled()
+    Mount {
+      id: id.to_int() else fail garbled(),
+      device: device.split(':').map(part => (part.to_int() else fail garbled()).hex(2)).join(":"),
+      path,
+      is_tmpfs: line.contains(" - tmpfs "),
+    }
+  })
 }
 
 // Once a process's main thread has exited, only its other threads' reports have its memory.
@@ -110,7 +145,7 @@ fn is_gone(failure: io.Error) -> Bool {
 type Kibibytes = Int where 0 <= it <= 1 << 46
 
 // A report that makes no sense ends the race, like one that can't be read.
-pub fn garbled() -> io.Error { io.error("/proc", :invalid) }
+fn garbled() -> io.Error { io.error("/proc", :invalid) }
 
 // Reads a line such as "VmRSS:  1708 kB". A process that's exiting has no such lines.
 pub fn bytes_in(report: [u8], label: Str) -> Int {

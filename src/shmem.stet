@@ -2,8 +2,7 @@
 // pages stay in memory after the processes that touched them have exited, and are then in no
 // process's figures.
 import io
-import unix
-import ./proc { garbled }
+import ./proc
 
 // How Linux names the kinds that aren't a file in a tmpfs.
 const nameless_kinds: List<Text> = ["/dev/zero", "[anon_shmem:", "/memfd:", "/SYSV"]
@@ -11,7 +10,7 @@ const nameless_kinds: List<Text> = ["/dev/zero", "[anon_shmem:", "/memfd:", "/SY
 // The size of the shared memory that these processes have mapped, whether or not it's filled. That
 // is none if one of them hides its mappings.
 pub fn mapped_size(pids: [Int]) -> Int? {
-  devices = tmpfs_devices()
+  devices = proc.mounts().filter(mount => mount.is_tmpfs).map(mount => mount.device)
   var sizes = Map<(Text, Text, Text), Int>()
   for pid in pids {
     maps = proc.memory_report(pid, "maps", "\n") catch io.Error { reason: :denied, .. } {
@@ -38,18 +37,4 @@ fn end_of(addresses: Str, offset: Str) -> Int? {
   (from, to) = addresses.cut('-')
   length = (try to?.parse_digits(16)) - (try from.parse_digits(16))
   length.checked_add(try offset.parse_digits(16))
-}
-
-// Each is written as in a process's maps, such as "00:1f".
-fn tmpfs_devices() -> List<Text> {
-  var devices = List<Text>()
-  for line in io.read("/proc/{Process.pid()}/mountinfo").split('\n') {
-    if not line.contains(" - tmpfs ") { continue }
-    device = line.words().get(2) else fail garbled()
-    devices.push(
-      device.split(':').map(number => (number.to_int() else fail garbled()).hex(2)).join(":")
-    )
-  }
-
-  devices
 }

@@ -4,6 +4,7 @@ import sockets { SignalQueue }
 import tasks
 import ./memory
 import ./proc
+import ./tty
 
 pub type Ending =
   | succeeded(Duration)
@@ -142,16 +143,19 @@ fn watch(child: exec.Child, started: MonotonicTime, job: Job, resumes: SignalQue
         and if job.memory_ceiling is some(ceiling) { not was_seen_over(ceiling) }
       :left_processes =>
         last exec.wait_for_end returned :exited(0) and last Exec.killed_leftovers returned true
-      :out_of_time => now - started >= job.time_limit
+      :out_of_time => (any Clock.monotonic returned seen { seen - started >= job.time_limit })
         and (exec.wait_for_end returned :exited(0)
           or (last has_exited_with_error returned false and last Exec.has_ended returned false))
       :over_memory(bytes) =>
         job.memory_ceiling is some(ceiling) and was_seen_over(ceiling) and bytes > ceiling
-      :failed(_) =>
-        last exec.wait_for_end returned :exited(code) and code != 0 and not has_crashed()
+      :failed(_) => tty.Watch.is_stuck returned true
+        or (last exec.wait_for_end returned :exited(code) and code != 0 and not has_crashed())
       :crashed(_) => has_crashed()
     }
   }
+
+  // One that's seen to be stuck at the terminal isn't waited for.
+  claim before wait_up_to { tty.Watch.is_stuck never returned true }
 
   // Its time runs until after it was seen to end.
   claim before exec.wait_for_end {
@@ -182,7 +186,8 @@ fn watch(child: exec.Child, started: MonotonicTime, job: Job, resumes: SignalQue
     last Exec.has_ended returned true and exec.wait_for_end never called
   }
 
-  var has_exited = false
+  pid = Exec.pid(child)
+  var has_exited = false, terminal_watch = tty.Watch()
   var memory_watch = job.memory_ceiling.map(ceiling => memory.Watch(ceiling))
   loop {
     invariant not has_exited or was_seen_to_exit()
@@ -195,26 +200,31 @@ fn watch(child: exec.Child, started: MonotonicTime, job: Job, resumes: SignalQue
     has_ended = Exec.has_ended(child)
     used = Clock.monotonic() - started
     if has_ended { return judge_exit(child, used, job) }
+    if used >= min(terminal_watch.due, job.time_limit) {
+      if terminal_watch.is_stuck(pid, used) { return :failed("stuck at the terminal") }
+    }
+
     if used >= job.time_limit and not has_exited {
-      has_exited = has_exited_with_error(child) or Exec.has_ended(child)
+      has_exited = has_exited_with_error(pid) or Exec.has_ended(child)
       if not has_exited { return :out_of_time }
+    }
+
+    var rest = terminal_watch.due - used
+    if edit memory_watch is some(watcher) {
+      if watcher.look() is some(bytes) { return :over_memory(bytes) }
+      rest = min(rest, watcher.rest)
     }
 
     // An error stands, and what the command left is gone within the grace period.
     limit = if has_exited { forever } else { job.time_limit }
-    var timeout = limit - used
-    if edit memory_watch is some(watcher) {
-      if watcher.look() is some(bytes) { return :over_memory(bytes) }
-      timeout = min(limit - (Clock.monotonic() - started), watcher.rest)
-    }
-
+    timeout = min(rest, limit - (Clock.monotonic() - started))
     wait_up_to(child, timeout, resumes)
   }
 }
 
 // The command's own process stays listed, as a zombie, until the rest of its tree has ended.
-fn has_exited_with_error(child: exec.Child) -> Bool {
-  proc.stat_of(Exec.pid(child)) is some(stat) and stat.has_exited and stat.status != 0
+fn has_exited_with_error(pid: Int) -> Bool {
+  proc.stat_of(pid) is some(stat) and stat.state is :exited and stat.status != 0
 }
 
 fn wait_up_to(child: exec.Child, timeout: Duration, resumes: SignalQueue) {

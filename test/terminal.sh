@@ -44,3 +44,9 @@ STEP='exec 3> /dev/tty; echo hello >&3
 if mkdir paused; then (sleep 4; kill -CONT $$) & kill -STOP $$; fi'
 tune 0 $race
 recommends a=0
+
+# This one may be waiting for a key, or only writing.
+STEP='if mkdir opened; then sleep 5 <> /dev/tty; fi'
+tune 0 $race
+recommends a=0
+reports 'has the terminal open'
