@@ -48,7 +48,7 @@ None.
 - Trials don't run in a control group. So the memory ceiling has the limits that README.md gives, and a command that kills its parent can leave processes running.
 - From a terminal, a process that's stopped for three seconds is taken to be stuck there if Linux doesn't say which signal stopped it, as for a set-id program or on an older kernel.
 - Commands get no standard input. Sizes are in powers of 1,024.
-- Without `--record`, outputs are kept in a folder under $TMPDIR, which needs room for one for each scene and one more. It's removed at the end, and after SIGINT, SIGTERM or SIGHUP.
+- Without `--record`, outputs are kept in a folder under $TMPDIR, which needs room for one for each scene and one more. It's removed at the end, and as far as 30 s allow after SIGINT, SIGTERM or SIGHUP.
 - `{out}`, `$OUT` and `$REFERENCE` are absolute paths, even if $TMPDIR is relative. Commands inherit $TMPDIR itself as it is.
 - A race that fails or is interrupted prints nothing on standard output.
 - With `--record`, those paths have their links resolved, so it doesn't matter how the folder is spelled. The latest trial's output is removed at the end of a run, and the references stay.

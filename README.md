@@ -22,6 +22,10 @@ Run it on a machine that's otherwise idle, with scenes that take long enough to 
 
 **Suspending it** (Ctrl-Z, or SIGSTOP) doesn't pause the trial, which runs on unwatched and counts for nothing. When the tuner goes on, it ends that trial, reports it as `suspended`, and starts it again with an empty output folder and the same time limit. Earlier trials stand. A pause is known by the SIGCONT that ends it, so any SIGCONT does this. Send SIGSTOP to the tuner alone: sent to its process group just as it starts a command, that can leave the new process stopped, and the race waits until that one gets SIGCONT too.
 
+**Stopping it** (Ctrl-C, SIGTERM or SIGHUP) gives it 30 seconds to remove its temporary folder. With hundreds of thousands of output files, part of that can be left under $TMPDIR.
+
+**The terminal** isn't the command's to use. If a command or a `--check` line reads it or changes its modes, that attempt or check fails in about a second, as `stuck at the terminal`. So does one that keeps /dev/tty open for three seconds only to read it. One that keeps it open to read and write, and isn't stopped by Linux, may just be writing, so the tuner warns of it and goes on waiting. Seeing what's open needs Linux 5.14. To race such a command with no terminal, start the tuner with `setsid --wait`, though Ctrl-C won't reach it then.
+
 ## Retrying a trial
 With `--retries N` (0 to 10, and 0 by default), a trial that fails is tried up to N more times, with an empty output folder and the same time limit. That goes for every stage, and for the current settings too. The tuner reports `retrying`, and waits 1 second before the first retry and twice as long before each later one. So ten retries can add 17 minutes to a trial, though a signal or the budget ends a wait at once.
 
@@ -29,12 +33,15 @@ The trial has the outcome and the time of its last attempt, and is one trial in 
 
 **A cutoff, a wrong output, going over the memory ceiling and a crash aren't retried.** A crash is death by a signal, an exit code from 129 to 159, which is how a shell script reports one, or a code from 225 to 254, as from a wrapper that exits with minus the signal's number. Any other code, including 255, is a plain failure. **An exit code can mislead either way:** an ordinary error with one of those codes isn't retried, and a crash that's passed on as another code, such as 1, is retried, so those settings can still win.
 
+**If a command leaves a process running,** an error within its time limit is still a failure or a crash, by its code. If it exited with 0, it's cut off if that process is there at the time limit. Otherwise it's rejected for a wrong output, and retried for a right one.
+
 ## Carrying a race on
 With `--record DIR`, each trial is saved in that folder before the next starts, and the reference outputs are kept there too. A missing or empty folder starts a new race. It needs room for one output for each scene and one more, since a trial that fails on a full disk is rejected like any other.
 
 The same command line then goes on where the race stopped, even after `kill -9` or a power cut, and its report begins with `resuming`. A finished race just prints its settings again.
 - Recorded trials stand, and aren't run again. One that was under way, being checked or waiting for a retry counts for nothing and is run again, with all its retries. So is one in which the current settings were rejected.
 - An undecided pass of the final begins again, so that both its timings come from one run.
+- A `kill -9` of every process that runs the tuner's program leaves its trial running. The next run waits up to 5 seconds for that to end, and is then refused. It knows a trial's processes by the standard error that they were given, which is the file `log` in the folder. **So it can't see a leftover** that has closed or redirected that, as with `> FILE 2>&1`, work that was handed to a daemon, or a trial of another record or of none. It sees none at all if `log` has been removed, is another user's or isn't on a local disk.
 - **Changes to the scenes' contents, the renderer or the machine aren't noticed.** After one, start a new record.
 - If an output contains its own `{out}` path, don't move the folder.
 
@@ -46,7 +53,7 @@ These refusals run nothing, and leave the folder as it was:
 |-|-|-|
 | `not a record` | 2 | DIR holds no record, and isn't an empty folder. |
 | `different race` | 2 | A scene, the command, a setting, their order or an option's value has changed. Only `--record` and `--budget` may. |
-| `in use` | 1 | Another tuner is running on the folder. |
+| `in use` | 1 | Another tuner is running on the folder, or a trial or a check from an earlier run still is. |
 | `damaged` | 1 | `racetune.journal` can't be understood, or an unfinished race has lost a reference. |
 
 **For a spreadsheet,** each run that isn't refused or killed outright writes the recorded trials to `trials.csv` in the folder, without those of a pass that was begun again. The tuner never reads it.
@@ -66,15 +73,20 @@ Each run of that line has 600 seconds (`--check-limit`). Then it's stopped, with
 
 With either check, a symbolic link in the output has to stay inside the folder.
 
-**The memory ceiling** (`--memory`) is on the resident memory of all of a trial's processes together, with shared pages counted once. That's sampled about every 20 ms, and less often if a sample is slow. So a brief spike that's spread over several processes can be missed, and a trial can overshoot before it's killed. A single process's spike is also caught from the kernel's record of its peak. Swap, GPU memory, files in memory that aren't mapped, and work that's handed to a daemon aren't counted.
+**The memory ceiling** (`--memory`) is on the resident memory of all of a trial's processes together, with shared pages counted once. Memory that's only reserved, swap, GPU memory, files in memory that aren't mapped, and work that's handed to a daemon aren't counted. It has these limits:
+- **An excess can go unseen for a while,** so a brief one can be missed, and a trial can overshoot before it's killed. For a small trial that's tens of milliseconds. **For 16 workers that share a 4 GiB scene it's about 2 seconds, or up to about 4 if workers keep starting and every core is busy.** That's two or three counts of their memory, whose time grows with the workers and the scene. Quicker figures are sampled every 20 to 500 ms, and say when to count. If they miss the growth, as when workers write to the scene just as another program frees as much, add up to 5 seconds. Workers that last no longer than a count can be missed by every one.
+- **Shared memory,** such as a cache whose workers have exited, is in no process's figures. So whatever the whole machine's `Shmem` has gained, since it was lowest in the trial, is taken to be the trial's, up to the size of the trial's shared mappings that have no disk behind them. If another program or a file in /dev/shm or another tmpfs grows meanwhile, that can count against a cache that's only reserved. If one shrinks, it can hide as much of a full one. Shared memory from before the trial only counts where a living process has touched it, and can then hide as much too. Before Linux 5.3, a cache that's in use can count twice.
+- **A single process's spike** is also caught from the kernel's record of its peak. That misses one between two samples if nothing waits for the process, or if it's smaller than the tuner's own peak.
+- **A file that's mapped twice** is miscounted. If a program outside the trial has the scene mapped too, the trial is only charged its share, so settings that are over the ceiling can win. If one process maps it several times, each counts in its peak, so settings that are under can be rejected.
 
 ## What's proved
 These rules start from the options as the tuner holds them. That `--memory`, `--check` and the rest get there as you gave them is only tested.
 
-**One trial.** These are about one run of the tuner, and hold for each attempt at a trial. They take as given what the clock, the kernel, the process that tracks the trial, the memory sampling and the output comparison report.
-- A trial only counts as finished if its command exited with 0 in time, before it was sent any signal, left no process running, was never seen over the memory ceiling, and passed the output check. One that started is only cut off or rejected for breaking one of those rules.
+**One trial.** These are about one run of the tuner, and hold for each attempt at a trial. They take as given what the clock, the kernel, the process that tracks the trial, the memory sampling, the watch on the terminal and the output comparison report.
+- A trial only counts as finished if its command exited with 0 in time, before it was sent any signal, left no process running, was never seen over the memory ceiling, and passed the output check. One that started is only cut off or rejected for breaking one of those rules, or for being stuck at the terminal. One that's seen to be stuck isn't waited for.
+- A command that's seen to have exited with an error is never cut off. Unless it was seen over the ceiling, it has failed or crashed, by its code.
 - Its time runs from before it's started until after it was seen to end.
-- Under a ceiling, its memory is sampled while it runs, and its peak is asked for when it exits. **That doesn't prove that it stayed under the ceiling.** How often it's sampled isn't proved, and workers that share gigabytes have been over it for seconds without being seen (REVIEWS.md).
+- Under a ceiling, its memory is sampled while it runs, with no wait set for over half a second, and its peak is asked for when it exits. **That doesn't prove that it stayed under the ceiling.** What a sample sees, and how long it takes, are only tested.
 - If the tuner hears of a pause while it's timing a trial, that attempt has no outcome and makes no reference. Only the same settings, scene and limit can be run in its place. A pause during the check doesn't discard the trial.
 - When it reports, its tracker has ended or been told to kill its processes. If the tracker itself is killed, as by `kill -9 $PPID`, the trial is rejected but its processes may run on.
 - With `--check`, its output only passes if the line's last run exited with 0 within the check's limit. Each run gets the whole limit, and one in which the tuner heard of a pause decides nothing.
@@ -82,8 +94,8 @@ These rules start from the options as the tuner holds them. That `--memory`, `--
 
 **Retries.** These are also about one run, and take the same things as given.
 - The race gets the outcome of a trial's last attempt, so no failed attempt's time or wait is in a timing. Every attempt has the same settings, scene and time limit.
-- Apart from a pause, only a failure starts a trial again. A trial never counts as finished if one of its attempts was cut off, crashed, was seen over the ceiling or failed the output check, unless a pause discarded that attempt.
-- A trial is retried at most `--retries` times, and is only rejected for a failure once they're used up. A pause uses up none. But an attempt that exits with an error counts as cut off, and isn't retried, if a process that it left is still there at the time limit.
+- Apart from a pause, only a failure starts a trial again. A trial never counts as finished if one of its attempts was cut off, crashed, was seen over the ceiling or failed the output check, unless a pause discarded that attempt. One that exits with 0 and leaves a process is only retried if its output passed the check.
+- A trial is retried at most `--retries` times, and is only rejected for a failure once they're used up. A pause uses up none.
 - Each retry follows one wait, which is set to 1 second, then 2, then 4, and so on. Nothing is started after a wait that says it was cut short. The waiting itself is only tested.
 
 **The race.** These hold whatever outcomes the trials report.
@@ -100,6 +112,7 @@ These rules start from the options as the tuner holds them. That `--memory`, `--
 - A record is only opened if its first entry has the scenes, command, settings and option values that were given. Two command lines that agree on those plan the same race.
 - Recorded trials are used in order, and aren't run again. If the race asks for another stage, settings, scene or time limit than the next one has, the record is refused.
 - The only recorded trials that are set aside are finished ones from the latest pass of the final. That this pass was undecided is only tested.
+- A run starts no trial until it has looked for one from an earlier run, and its last look saw none. What it can see is only tested.
 - A new trial gets its own time limit, whatever the budget. It's only saved with the outcome that it had, and only if no signal or budget had stopped the run by the end of its check.
 - The race only gets a new outcome once its entry has been written and synced. The exception is a rejection of the current settings, which is never saved. That the file reads back as it was written is only tested.
 
@@ -111,6 +124,8 @@ The tuner stops if one of these is broken.
 
 ## What's only tested
 - Finding a trial's processes in /proc, and adding up their memory. A child that's still in its parent's memory, after vfork, is told by its figures, which a forked one could match while its parent waits for the disk.
+- How soon an excess is seen, and the rule for shared memory. slow/workers.sh tries the size that's given above.
+- Seeing that a command is stuck at the terminal, or has exited with an error while what it left runs on.
 - That a trial or a check is stopped on time, and that its processes really are gone then.
 - That the tuner hears of every pause, and that the race then has the same timings and verdict.
 - Filling in the command, keeping and comparing the output files, finding links that leave the folder, and what a `--check` line is given.
