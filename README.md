@@ -84,7 +84,7 @@ These rules start from the options as the tuner holds them. That `--memory`, `--
 
 **One trial.** These are about one run of the tuner, and hold for each attempt at a trial. They take as given what the clock, the kernel, the process that tracks the trial, the memory sampling, the watch on the terminal and the output comparison report.
 - A trial only counts as finished if its command exited with 0 in time, before it was sent any signal, left no process running, was never seen over the memory ceiling, and passed the output check. One that started is only cut off or rejected for breaking one of those rules, or for being stuck at the terminal. One that's seen to be stuck isn't waited for.
-- A command that's seen to have exited with an error is never cut off. Unless it was seen over the ceiling, it has failed or crashed, by its code.
+- A command that's seen to have exited with an error is never cut off. Unless it was seen over the ceiling or stuck, it has failed or crashed, by its code.
 - Its time runs from before it's started until after it was seen to end.
 - Under a ceiling, its memory is sampled while it runs, with no wait set for over half a second, and its peak is asked for when it exits. **That doesn't prove that it stayed under the ceiling.** What a sample sees, and how long it takes, are only tested.
 - If the tuner hears of a pause while it's timing a trial, that attempt has no outcome and makes no reference. Only the same settings, scene and limit can be run in its place. A pause during the check doesn't discard the trial.
