@@ -7,17 +7,13 @@ None.
 1. Candidates in a round are compared on the same scenes.
 2. A trial that was cut off never counts as a finished timing.
 3. No candidate is cut off while it could still qualify, and it's the better half that advances.
-4. Within README.md's limits, settings that crash, write a wrong output or stay over the memory ceiling for seconds can't win.
-5. My current settings stay recommended unless the final comparison beats them.
-6. Only one trial runs at a time, and nothing that a trial or a check started outlives it.
-7. Time for which the tuner was suspended never counts for or against any settings.
-8. An output only passes a check that exited with 0 within its limit.
-9. Stopping a race and carrying it on never counts for or against any settings: the same trial results give the same verdict as in an unbroken race.
-10. A record is only ever used for the race that made it.
-11. A failed attempt's time, and the wait after it, are never part of any timing.
-12. Without `--retries`, a trial that fails isn't tried again in that run.
-13. No trial starts while one from an earlier run is seen to be running.
-14. The race never waits in silence on a command that's stuck at the terminal.
+4. Within README.md's limits, settings that crash, write a wrong output or stay over the memory ceiling for seconds can't win. An output only passes a `--check` line that exited with 0 within its limit.
+5. The current settings stay recommended unless the final comparison beats them.
+6. Only one trial runs at a time: nothing that a trial or a check started outlives it, and no trial starts while one from an earlier run is seen to be running.
+7. Time for which the tuner was suspended, a failed attempt's time and the wait for a retry are never part of a timing, so they count neither for nor against any settings.
+8. Stopping a race and carrying it on never counts for or against any settings: the same trial results give the same verdict as in an unbroken race.
+9. A record is only ever used for the race that made it.
+10. The race never waits in silence on a command that's stuck at the terminal.
 
 ## Other rules
 - A tie in a round goes to the candidate that ran first. Later rounds run the fastest first, and reuse no earlier timings.
