@@ -21,3 +21,12 @@ reports 'delay=0: rejected on cave: failed the output check: exit code 1 (.*diff
 
 tune 1 --check 'test "$SCENE" != city' $race
 reports 'the current settings were rejected on city'
+
+# This frame grows with each start.
+cat > render <<'END'
+echo "$1" >> starts
+cp starts "$3/frame"
+END
+tune 1 --current a=1 --try a=2 s -- sh render {a} {scene} {out}
+recommends ''
+reports 'frame differs'

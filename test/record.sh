@@ -66,6 +66,12 @@ mv r moved
 tune 0 --record moved $race
 recommends a=0.3
 
+mkdir r
+printf 'noise\nnoise\n' > r/racetune.journal
+tune 1 --record r --current a=0.3 --try a=0.05 s -- sh -c 'sleep {a}; echo {scene}'
+recommends ''
+reports damaged
+
 mkdir -p shots/out
 echo mine > shots/out/frame
 ln -s nowhere dangling

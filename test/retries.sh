@@ -89,6 +89,17 @@ tune 0 --record r --retries 2 $race
 recommends a=0.05
 reports resuming
 
+# An exit with 0 whose helper outlasts the limit is a cutoff, so it isn't retried.
+cat > render <<'END'
+echo "$2" > "$3/frame"
+if [ "$1" = 0.05 ] && mkdir once; then sleep 9 & exit 0; fi
+sleep "$1"
+END
+tune 0 --retries 1 --slowdown 2 --passes 1 --current a=0.25 --try a=0.05 \
+  s -- sh render {a} {scene} {out}
+recommends a=0.25
+reports 'cut off'
+
 tune 2 --retries 11 $race
 recommends ''
 reports --retries

@@ -31,3 +31,13 @@ race_with() {
 
 race_with --check 'cmp "$REFERENCE/frame" "$OUT/frame"'
 race_with
+
+# A link to the scene itself leaves the folder too, and no check of the user's can pass it.
+echo picture > s
+cat > render <<'END'
+if [ "$1" = 0.05 ]; then ln -s "$PWD/$2" "$3/frame"; else cp "$2" "$3/frame"; fi
+sleep "$1"
+END
+tune 0 --check true --current a=0.3 --try a=0.05 s -- sh render {a} {scene} {out}
+recommends a=0.3
+reports 'may leave the output folder'
