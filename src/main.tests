@@ -6,6 +6,7 @@ import server/scenarios {
   CommandResult, main_host, power_loss, read_file, remove_file, write_file, run_command,
   start_command,
 }
+import ./journal
 
 with scenarios
 
@@ -605,5 +606,63 @@ test "however runs come and go, none starts a trial beside an earlier one" (visi
     _ = tasks.sleep(4s)
     _ = take survivor
     expect tuner.wait_for_exit(1h) == 0 and tuner.stdout() == "t=2\n"
+  })
+}
+
+const unfinished = "Keep the current settings: the race didn't finish.\n"
+
+// Keeps the journal's first trials, and then adds one that it had. Trials are numbered from 1.
+fn forge_journal(kept: Size, added: Size) {
+  var (file, lines) = journal.open("r/racetune.journal")
+  file.truncate(1 + kept)
+  file.add(lines[added])
+}
+
+test "a record that's refused before the race gets one line" {
+  (options, exit_code, message) = each(
+    ("--record shots", u8(2), "what --record names is not a record, and isn't an empty folder"),
+    ("--record r --seed 7", 2, "the record is of a different race: --seed changed from 1 to 7"),
+    ("--record torn", 1, "the record is damaged: line 1 of racetune.journal can't be understood"),
+  )
+
+  with_farm(() => {
+    write_file("shots/frame", "mine")
+    write_file("torn/racetune.journal", "noise\nnoise\n")
+    expect run_command(recorded).exit_code == 0
+    expect run_command("{options} {arguments}")
+      == CommandResult { exit_code, stderr: "racetune: {message}\n" }
+  })
+}
+
+fn expect_refusal(last_lines: Str) {
+  (before, starts) = (files(), Exec.calls.size)
+  ran = run_command(recorded)
+  expect ran.exit_code == 1 and ran.stdout == "" and ran.stderr.ends_with("racetune: {last_lines}")
+  expect Exec.calls.size == starts and files() == before
+}
+
+test "a record that's refused during the race also says that the race didn't finish" {
+  with_farm(() => {
+    expect run_command("--budget 25 " + recorded).exit_code == 3
+    remove_file("r/trials.csv")  // A run that isn't refused would write it again.
+    _survivor = io.open_to_write("r/log")
+    expect_refusal(
+      "the record is in use: a trial or a check from an earlier run is still running\n{unfinished}"
+    )
+
+    remove_file("r/reference-1/stdout")
+    expect_refusal("the record is damaged: in the reference for city, stdout is gone\n{unfinished}")
+
+    forge_journal(kept: 0, added: 2)
+    expect_refusal("the record is damaged: trial 1 isn't the one that's due\n{unfinished}")
+  })
+}
+
+test "a record that's refused after the verdict doesn't say that the race didn't finish" {
+  with_farm(() => {
+    expect run_command(recorded).exit_code == 0
+    remove_file("r/trials.csv")
+    forge_journal(kept: 20, added: 1)
+    expect_refusal("the record is damaged: it goes on after the race is decided\n")
   })
 }
