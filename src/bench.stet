@@ -4,6 +4,7 @@ import file_details
 import io
 import tasks
 import unix
+import ./links
 import ./outputs
 import ./proc
 import ./progress
@@ -310,7 +311,7 @@ fn CommandBench.run_job(self, job: supervisor.Job) -> supervisor.Ending {
 fn CommandBench.keep_as_reference(edit self, scene: Str) {
   proved require not @references.has(scene)
   claim before io.rename_new(moved, _, _) {
-    any outputs.unshare(unshared) returned _ { identical(unshared, moved) }
+    any links.unshare(unshared) returned _ { identical(unshared, moved) }
   }
 
   claim if succeeds {
@@ -320,7 +321,7 @@ fn CommandBench.keep_as_reference(edit self, scene: Str) {
   }
 
   // A command may link its output to a file that it rewrites each time, and any would match that.
-  outputs.unshare(@out())
+  links.unshare(@out())
   number = @references.size
   io.rename_new(@out(), reference_path(@folder, number), durable: false)
   @references[scene] = number
@@ -352,21 +353,21 @@ fn CommandBench.output_problem(self, scene: Str) -> Text? {
 
   // Nor does one that has a part outside its folder.
   claim if succeeds and result is none {
-    any outputs.stray_link(searched) returned none { identical(searched, @out()) }
+    any links.stray_link(searched) returned none { identical(searched, @out()) }
   }
 
   // And none is turned down unless a check found fault with it.
   claim if succeeds and result is not none {
     outputs.is_folder returned false
-      or outputs.stray_link returned some(_)
+      or links.stray_link returned some(_)
       or CommandBench.run_check returned some(_)
       or outputs.difference returned some(_)
       or outputs.is_empty returned true
   }
 
   if not outputs.is_folder(@out()) { return "the output folder is gone" }
-  outputs.make_links_relative(@out())
-  if outputs.stray_link(@out()) is some(name) {
+  links.make_links_relative(@out())
+  if links.stray_link(@out()) is some(name) {
     return "{name} is a link that may leave the output folder"
   }
 

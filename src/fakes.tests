@@ -1,4 +1,5 @@
-// A bench that runs no programs, for the tests of the racing rules.
+// What several modules' tests share, such as a bench that runs no programs.
+import io
 import ./bench { Setup }
 import ./final { Terms }
 import ./identity { Identity }
@@ -38,5 +39,13 @@ pub FakeBench is Bench {
     @trials.push("{name} {scene}")
     outcome = @outcomes.get("{name} {scene}") else @outcomes.get(name) else panic("no outcome")
     if outcome is :finished(time) and time > limit { :ok(:cut_off) } else { :ok(outcome) }
+  }
+}
+
+// Saves the same file in two outputs, the folders `a` and `b`.
+pub fn save_in_both(name: Str, bytes: [u8]) {
+  for side in ["a", "b"] {
+    io.make_folders("./{side}/layers")
+    io.save("./{side}/layers/{name}", bytes)
   }
 }

@@ -3,8 +3,8 @@ import bytes { Bytes }
 import file_trees
 import io
 import ./identity { Identity }
+import ./inventory { Part }
 import ./journal { Journal }
-import ./outputs { Part }
 import ./space { Candidate }
 import ./trial { Outcome, Stage }
 

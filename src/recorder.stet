@@ -3,7 +3,7 @@
 import io
 import tasks
 import ./bench { CommandBench }
-import ./outputs { Part }
+import ./inventory { Part }
 import ./progress
 import ./record { Entry, Record, Refusal, Trial }
 import ./space { Candidate }
@@ -111,7 +111,7 @@ fn Recorder.confirm_references(edit self) {
     expected = entry.reference else continue
     scene = entry.trial.scene
     path = @bench.reference(scene) else panic("a scene that was finished has a reference")
-    if outputs.damage(path, expected, is_exact) is some(detail) {
+    if inventory.damage(path, expected, is_exact) is some(detail) {
       fail @refuse("in the reference for {scene}, {detail}")
     }
   }
@@ -182,7 +182,7 @@ fn is_stopped() -> Bool { tasks.is_canceled() }
 fn save_reference(path: Path) -> List<Part> {
   io.sync_tree(path)
   io.sync_parent(path)
-  outputs.parts(path)
+  inventory.parts(path)
 }
 
 // A shutdown may reach a trial just before the tuner, and a trial that it ended mustn't be saved.
