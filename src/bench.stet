@@ -1,17 +1,16 @@
 // The real bench, which runs the user's command and checks its output.
 import exec
-import file_details
 import io
 import tasks
-import unix
+import ./job_log
 import ./links
 import ./outputs
-import ./proc
 import ./progress
 import ./space { Candidate }
 import ./supervisor
 import ./template
 import ./trial { Bench, Outcome, Stage }
+import ./workspace { Workspace }
 
 const left_processes = "left processes running"
 
@@ -27,40 +26,18 @@ pub data Setup {
 }
 
 // A scene's reference output is that of the first trial to finish on it, which is of the `current`
-// settings. `folder` holds the references and the latest trial's files.
+// settings.
 pub type CommandBench {
   setup: Setup,
   pub readonly current: Candidate,
-  folder: Path,
-  references: Map<Text, Size> = Map(),
-  is_lasting: Bool = false,  // Other runs use the same folder.
-}
-  // Each scene's reference has a number of its own.
-  claim every at, entry in @references.entry_list() { entry.value == at }
-
-pub fn CommandBench.new(setup: Setup, current: Candidate, folder: Path) -> CommandBench {
-  claim result.setup == setup and result.current == current and result.references.is_empty()
-
-  CommandBench { setup, current, folder }
+  pub readonly workspace: Workspace,
 }
 
-// A bench in a folder that lasts from run to run. `finished` has the scene of each trial that has
-// finished there, in order.
-pub fn CommandBench.lasting(
-  setup: Setup,
-  current: Candidate,
-  folder: Path,
-  finished: [Text],
-) -> CommandBench {
+pub fn CommandBench.new(setup: Setup, current: Candidate, workspace: Workspace) -> CommandBench {
   claim result.setup == setup and result.current == current
-  claim every scene: Text { result.references.has(scene) == finished.has(scene) }
+  claim identical(result.workspace, workspace)
 
-  var references = Map<Text, Size>()
-  for scene in finished {
-    if not references.has(scene) { references[scene] = references.size }
-  }
-
-  CommandBench { setup, current, folder, references, is_lasting: true }
+  CommandBench { setup, current, workspace }
 }
 
 spec fn failures() -> Int {
@@ -139,78 +116,28 @@ pub CommandBench is Bench {
 // Returns false if a signal or the budget ended the wait.
 fn wait_to_retry(time: Duration) -> Bool { tasks.sleep(time) is :woke }
 
-// Every trial writes to the same path, in case the output has its own name in it.
-fn CommandBench.out(self) -> Path { "{@folder}/out" }
-fn CommandBench.log(self) -> Path { "{@folder}/log" }
-
-pub fn CommandBench.reference(self, scene: Str) -> Path? {
-  claim if @references.get(scene) is some(number) {
-    identical(result, some(reference_path(@folder, number)))
-  } else {
-    result is none
-  }
-
-  reference_path(@folder, try @references.get(scene))
-}
-
-fn reference_path(folder: Path, number: Size) -> Path { "{folder}/reference-{number}" }
-
-// A killed tuner's trial is killed too, but a large process takes a while to die, and keeps its
-// memory and its locks until then. Returns false if it's still there.
-pub fn CommandBench.wait_for_earlier_job(self, limit: Duration) -> Bool {
-  claim if succeeds {
-    last CommandBench.has_running_job returned is_running and result != is_running
-  }
-
-  give_up = Clock.monotonic() + limit
-  while @has_running_job() {
-    if Clock.monotonic() >= give_up or tasks.sleep(10ms) is not :woke { return false }
-  }
-
-  true
-}
-
-// A job's processes keep the log open. So does the tuner, if the user has sent its output there.
-pub fn CommandBench.has_running_job(self) -> Bool {
-  if io.is_open_for_writing(@log()) != true { return false }
-  inode = file_details.metadata(@log(), follow: false)?.inode
-  not proc.open_files(Process.pid()).any(own => own.inode == inode)
-}
-
-// Removes the latest trial's files, and any reference from a trial that didn't count.
-pub fn CommandBench.clear_leftovers(self) {
-  var leftovers: List<Path> = [@out(), @log()]
-  for name in io.list_names(@folder) {
-    number = name.strip_prefix("reference-")?.to_int() else continue
-    if number >= @references.size { leftovers.push("{@folder}/{name}") }
-  }
-
-  for path in leftovers {
-    outputs.unlock_folders(path)
-    io.remove_tree(path, durable: false)
-  }
-}
-
 fn CommandBench.run_trial(edit self, candidate: Candidate, scene: Str, limit: Duration) -> Outcome {
   // race.run proves that it asks for trials in this order.
-  require candidate == @current or @references.has(scene)
+  require candidate == @current or @workspace.references.has(scene)
 
   // A reference is never replaced, and only a finished trial of the current settings makes one.
-  claim @setup == old @setup and @current == old @current and identical(@folder, old @folder)
+  claim @setup == old @setup
+    and @current == old @current
+    and identical(@workspace.folder, old @workspace.folder)
   claim every other: Text {
-    @references.get(other) == (old @references).get(other)
+    @workspace.references.get(other) == (old @workspace.references).get(other)
       or (other == scene
-        and not (old @references).has(scene)
+        and not (old @workspace.references).has(scene)
         and candidate == @current
         and succeeds
         and result is :finished(_))
   }
 
-  claim if succeeds and result is :finished(_) { @references.has(scene) }
+  claim if succeeds and result is :finished(_) { @workspace.references.has(scene) }
 
   // The output that's checked is this trial's alone, and it's checked as this scene's.
   claim before supervisor.run {
-    any io.remove_tree(cleared, _) returned _ { identical(cleared, (old self).out()) }
+    any io.remove_tree(cleared, _) returned _ { identical(cleared, (old @workspace).out()) }
   }
 
   claim before CommandBench.output_problem(bench, checked) {
@@ -255,96 +182,63 @@ fn CommandBench.run_trial(edit self, candidate: Candidate, scene: Str, limit: Du
   // Once it has been timed, no pause discards it.
   claim if fails supervisor.Suspended(_) { supervisor.run never returned _ }
 
-  io.remove(@log(), durable: false)
-  io.remove_tree(@out(), durable: false)
-  io.make_folders(@out(), durable: false)
-  time = match @run_job(@job(candidate, scene, limit)) {
+  @workspace.clear_for_attempt()
+  time = match @workspace.run_job(@job(candidate, scene, limit)) {
     :succeeded(elapsed) => elapsed
     :left_processes => {
-      reason = @with_last_message(left_processes)  // A check writes over the log.
+      // A check writes over the log.
+      reason = job_log.with_last_message(@workspace.log(), left_processes)
       if @output_problem(scene) is some(problem) { return :rejected(scene, :wrong_output(problem)) }
       return :rejected(scene, :failed(reason))
     }
     :out_of_time => return :cut_off
     :over_memory(bytes) => return :rejected(scene, :over_memory(bytes))
-    :failed(detail) => return :rejected(scene, :failed(@with_last_message(detail)))
-    :crashed(detail) => return :rejected(scene, :crashed(@with_last_message(detail)))
+    :failed(detail) =>
+      return :rejected(scene, :failed(job_log.with_last_message(@workspace.log(), detail)))
+    :crashed(detail) =>
+      return :rejected(scene, :crashed(job_log.with_last_message(@workspace.log(), detail)))
   }
 
   if @output_problem(scene) is some(problem) { return :rejected(scene, :wrong_output(problem)) }
-  if not @references.has(scene) { @keep_as_reference(scene) }
+  if not @workspace.references.has(scene) { @workspace.keep_as_reference(scene) }
   :finished(time)
 }
 
 fn CommandBench.job(self, candidate: Candidate, scene: Str, limit: Duration) -> supervisor.Job {
   var values = Map.of(candidate.choices, choice => (choice.name, choice.value))
   values["scene"] = scene
-  values["out"] = @absolute(@out())
+  values["out"] = @workspace.absolute(@workspace.out())
   supervisor.Job {
     words: template.fill(@setup.command, values),
-    output: if template.mentions(@setup.command, "out") { none } else { "{@out()}/stdout" },
-    log: @log(),
+    output: if template.mentions(@setup.command, "out") {
+      none
+    } else {
+      "{@workspace.out()}/stdout"
+    },
+    log: @workspace.log(),
     time_limit: limit,
     memory_ceiling: @setup.memory_ceiling,
   }
 }
 
-// $TMPDIR may be relative, and a job may change folder before it uses a path that it's given. A
-// lasting folder's is always resolved, so that {out} is the same however each run spells it.
-fn CommandBench.absolute(self, path: Path) -> Text {
-  written = exec.path_argument(path)
-  if written.starts_with("/") and not @is_lasting { written } else { io.real_path(path) }
-}
-
-// However a job ends, what it leaves has to be removable.
-fn CommandBench.run_job(self, job: supervisor.Job) -> supervisor.Ending {
-  ending = supervisor.run(job) catch e {
-    // `as_cleanup` has no time left after a pause that outlasts the budget.
-    tasks.uncanceled(5s, () => outputs.unlock_folders(@out())) catch _ {}  // `e` is what to report.
-    fail e
-  }
-
-  outputs.unlock_folders(@out())
-  ending
-}
-
-fn CommandBench.keep_as_reference(edit self, scene: Str) {
-  proved require not @references.has(scene)
-  claim before io.rename_new(moved, _, _) {
-    any links.unshare(unshared) returned _ { identical(unshared, moved) }
-  }
-
-  claim if succeeds {
-    any io.rename_new(from, to, _) returned _ {
-      identical(from, @out()) and identical(some(to), @reference(scene))
-    }
-  }
-
-  // A command may link its output to a file that it rewrites each time, and any would match that.
-  links.unshare(@out())
-  number = @references.size
-  io.rename_new(@out(), reference_path(@folder, number), durable: false)
-  @references[scene] = number
-}
-
 fn CommandBench.output_problem(self, scene: Str) -> Text? {
   // Either check compares the output with the reference of its own scene.
   claim before outputs.difference(expected, actual) {
-    identical(some(expected), @reference(scene)) and identical(actual, @out())
+    identical(some(expected), @workspace.reference(scene)) and identical(actual, @workspace.out())
   }
 
   claim before CommandBench.run_check(bench, line, checked, expected) {
     identical(bench, self)
       and @setup.check == line
       and checked == scene
-      and identical(expected, @reference(scene) else @out())
+      and identical(expected, @workspace.reference(scene) else @workspace.out())
   }
 
   // No output passes without its check.
   claim if succeeds and result is none {
     if @setup.check is not none {
       last CommandBench.run_check returned none
-    } else if @references.has(scene) {
+    } else if @workspace.references.has(scene) {
       last outputs.difference returned none
     } else {
       last outputs.is_empty returned false
@@ -353,7 +247,7 @@ fn CommandBench.output_problem(self, scene: Str) -> Text? {
 
   // Nor does one that has a part outside its folder.
   claim if succeeds and result is none {
-    any links.stray_link(searched) returned none { identical(searched, @out()) }
+    any links.stray_link(searched) returned none { identical(searched, @workspace.out()) }
   }
 
   // And none is turned down unless a check found fault with it.
@@ -365,18 +259,21 @@ fn CommandBench.output_problem(self, scene: Str) -> Text? {
       or outputs.is_empty returned true
   }
 
-  if not outputs.is_folder(@out()) { return "the output folder is gone" }
-  links.make_links_relative(@out())
-  if links.stray_link(@out()) is some(name) {
+  if not outputs.is_folder(@workspace.out()) { return "the output folder is gone" }
+  links.make_links_relative(@workspace.out())
+  if links.stray_link(@workspace.out()) is some(name) {
     return "{name} is a link that may leave the output folder"
   }
 
-  reference = @reference(scene)
+  reference = @workspace.reference(scene)
 
   // A scene's first output is its own reference, and the user's check may still find fault with it.
-  if @setup.check is some(line) { return @run_check(line, scene, reference else @out()) }
-  if reference is some(expected) { return outputs.difference(expected, @out()) }
-  if outputs.is_empty(@out()) { "there's no output to compare" } else { none }
+  if @setup.check is some(line) {
+    return @run_check(line, scene, reference else @workspace.out())
+  }
+
+  if reference is some(expected) { return outputs.difference(expected, @workspace.out()) }
+  if outputs.is_empty(@workspace.out()) { "there's no output to compare" } else { none }
 }
 
 fn CommandBench.run_check(self, line: Str, scene: Str, reference: Path) -> Text? {
@@ -392,36 +289,28 @@ fn CommandBench.run_check(self, line: Str, scene: Str, reference: Path) -> Text?
   }
 
   variables: List<exec.Variable> = [
-    exec.Variable { name: "OUT", value: @absolute(@out()) },
-    exec.Variable { name: "REFERENCE", value: @absolute(reference) },
+    exec.Variable { name: "OUT", value: @workspace.absolute(@workspace.out()) },
+    exec.Variable { name: "REFERENCE", value: @workspace.absolute(reference) },
     exec.Variable { name: "SCENE", value: scene },
   ]
 
   job = supervisor.Job {
     words: ["sh", "-c", line],
     output: none,
-    log: @log(),
+    log: @workspace.log(),
     variables,
     time_limit: @setup.check_limit,
   }
 
   loop {
     // The trial has been timed by now, so a pause only costs its check.
-    ending = @run_job(job) catch supervisor.Suspended(_) { continue }
+    ending = @workspace.run_job(job) catch supervisor.Suspended(_) { continue }
     return match ending {
       :succeeded(_) => none
-      :left_processes => @with_last_message(left_processes)
-      :failed(detail) | :crashed(detail) => @with_last_message(detail)
+      :left_processes => job_log.with_last_message(@workspace.log(), left_processes)
+      :failed(detail) | :crashed(detail) => job_log.with_last_message(@workspace.log(), detail)
       :out_of_time => "timed out after {@setup.check_limit.seconds()}s"
       :over_memory(_) => panic("a check has no memory ceiling")
     }
   }
-}
-
-// A command that fails usually says why in the last line that it prints.
-fn CommandBench.with_last_message(self, detail: Str) -> Text {
-  file = io.open(@log()) catch io.Error { reason: :missing, .. } { return detail }
-  var tail = List<u8>()
-  file.read_with(at: max(file.size() - 200, 0), chunk => tail.extend(chunk))
-  if tail.utf8_lossy().trim().lines().last() is some(line) { "{detail} ({line})" } else { detail }
 }

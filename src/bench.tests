@@ -24,7 +24,7 @@ fn with_bench(
       memory_ceiling: none,
     }
 
-    var bench = CommandBench(setup, named("old"), "/tmp/race")
+    var bench = CommandBench(setup, named("old"), Workspace.temporary("/tmp/race"))
     steps(edit bench)
   })
 }
@@ -83,8 +83,8 @@ test "the user's check is given the reference of the trial's own scene" {
 test "each trial starts with an empty output folder" {
   with_bench(check: none, (edit bench) => {
     expect bench.render("old", "cave", "picture") is :finished(_)
-    io.make_folders(bench.out())
-    io.save("{bench.out()}/leftover", "noise")
+    io.make_folders(bench.workspace.out())
+    io.save("{bench.workspace.out()}/leftover", "noise")
     expect bench.render("new", "cave", "picture") is :finished(_)
   })
 }
@@ -95,10 +95,10 @@ test "a later run has the references of the trials that counted, and clears away
       expect first.render("old", scene, scene) is :finished(_)
     }
 
-    file_details.chmod(first.out(), 0)
-    var later =
-      CommandBench.lasting(first.setup, named("old"), "/tmp/race", ["cave", "city", "cave"])
-    later.clear_leftovers()
+    file_details.chmod(first.workspace.out(), 0)
+    kept = Workspace.lasting("/tmp/race", ["cave", "city", "cave"])
+    kept.clear_leftovers()
+    var later = CommandBench(first.setup, named("old"), kept)
     expect io.list_names("/tmp/race") == ["reference-0", "reference-1"]
     expect later.render("old", "reef", "another picture") is :finished(_)
     expect later.render("new", "city", "city") is :finished(_)
@@ -112,7 +112,7 @@ test "a lasting folder's paths don't depend on how it's spelled" {
     expect first.render("old", "cave", "picture") is :finished(_)
     file_details.make_symlink("race", "/tmp/link")
     folder = system.any_path(each("/tmp/link", "/tmp/race/", "../tmp/race"))
-    var later = CommandBench.lasting(first.setup, named("old"), folder, ["cave"])
+    var later = CommandBench(first.setup, named("old"), Workspace.lasting(folder, ["cave"]))
     expect later.render("new", "cave", "picture") is :finished(_)
     check = Exec.start_settings.last() else panic("nothing was run")
     expect check.env.map(variable => "{variable.value}")

@@ -15,6 +15,7 @@ import ./recorder { Recorder }
 import ./space { Candidate, Choice, are_distinct }
 import ./supervisor
 import ./trial { Abort, Bench, OutOfBudget }
+import ./workspace { Workspace }
 
 // Every process is run under the supervisor's rules.
 claim never uses programs except [supervisor.run]
@@ -95,6 +96,9 @@ fn print_choices(choices: [Choice]) {
 
 fn tune(plan: Plan, setup: Setup, recording: Recording?) -> u8 {
   proved require are_distinct(plan.candidates)
+  proved require if recording is some(wanted) {
+    wanted.identity.setup == setup and space.current(wanted.identity.knobs) == plan.current
+  }
 
   claim before CommandBench.new(used, current, _) { used == setup and current == plan.current }
 
@@ -115,7 +119,9 @@ fn tune(plan: Plan, setup: Setup, recording: Recording?) -> u8 {
     recommend_on_record(plan, wanted)
   } else {
     io.with_temp_folder(folder => {
-      with Bench = CommandBench(setup, plan.current, folder) { recommend(plan) }
+      with Bench = CommandBench(setup, plan.current, Workspace.temporary(folder)) {
+        recommend(plan)
+      }
     })
   }) catch e {
     reason = match e {

@@ -1,4 +1,4 @@
-// The default output check: two folders have to hold the same files, byte for byte.
+// Lists output folders and compares them, byte for byte. Nothing here changes one.
 import file_details
 import io
 import tasks
@@ -39,23 +39,6 @@ pub fn is_folder(path: Path) -> Bool { file_details.metadata(path, follow: false
 // Whether there isn't a byte in the folder, so that matching it would show nothing.
 pub fn is_empty(folder: Path) -> Bool {
   not listing(io.Folder.open_to_read(folder)).any((_, stat) => stat.kind is :file and stat.size > 0)
-}
-
-// Lets the owner list and change every folder at or below `path`, so that it can be checked and
-// removed. Files are left alone, since one may be a hard link to a file of the user's.
-pub fn unlock_folders(path: Path) {
-  details = file_details.metadata(path, follow: false) else return
-  if details.kind is not :folder { return }
-  if details.mode & 0o700 != 0o700 { file_details.chmod(path, (details.mode | 0o700) & 0xfff) }
-  top = io.Folder.open_to_edit(path)
-  _ = top.walk(enter: name => {
-    mode = (file_details.metadata_in(top, name) else fail top.error(name, :missing)).mode
-    if mode & 0o700 != 0o700 {
-      file_details.set_metadata(top, name, mode: (mode | 0o700) & 0xfff)
-    }
-
-    true
-  })
 }
 
 pub fn listing(folder: io.Folder) -> Map<Text, io.Stat> {

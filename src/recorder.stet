@@ -4,11 +4,13 @@ import io
 import tasks
 import ./bench { CommandBench }
 import ./inventory { Part }
+import ./job_log
 import ./progress
 import ./record { Entry, Record, Refusal, Trial }
 import ./space { Candidate }
 import ./spreadsheet
 import ./trial { Bench, Outcome, Stage }
+import ./workspace { Workspace }
 
 // A process that has outlived a killed tuner by this long has got away, and the record is refused.
 const earlier_job_limit = 5s
@@ -36,14 +38,14 @@ pub fn Recorder.new(take kept: Record, deadline: MonotonicTime) -> Recorder {
     kept.entries.filter(entry => entry.outcome is :finished(_)).map(entry => entry.trial.scene)
   current = space.current(kept.identity.knobs)
   Recorder {
-    bench: CommandBench.lasting(kept.identity.setup, current, kept.folder, finished),
+    bench: CommandBench(kept.identity.setup, current, Workspace.lasting(kept.folder, finished)),
     deadline,
     standing: kept.standing_count(),
     record: kept,
   }
 }
 
-spec fn has_found_no_job() -> Bool { last CommandBench.wait_for_earlier_job returned true }
+spec fn has_found_no_job() -> Bool { last job_log.wait_for_earlier_job returned true }
 
 pub Recorder is Bench {
   fn begin(edit self, stage: Stage) { @stage = stage }
@@ -110,7 +112,7 @@ fn Recorder.confirm_references(edit self) {
   for entry in @record.entries {
     expected = entry.reference else continue
     scene = entry.trial.scene
-    path = @bench.reference(scene) else panic("a scene that was finished has a reference")
+    path = @bench.workspace.reference(scene) else panic("a scene that was finished has a reference")
     if inventory.damage(path, expected, is_exact) is some(detail) {
       fail @refuse("in the reference for {scene}, {detail}")
     }
@@ -120,7 +122,8 @@ fn Recorder.confirm_references(edit self) {
 // Clears away what the last run left unfinished.
 fn Recorder.take_over(edit self) {
   @confirm_references()
-  if not @bench.wait_for_earlier_job(min(earlier_job_limit, @deadline - Clock.monotonic())) {
+  limit = min(earlier_job_limit, @deadline - Clock.monotonic())
+  if not job_log.wait_for_earlier_job(@bench.workspace.log(), limit) {
     @phase = :refused
     fail Refusal.still_running
   }
@@ -128,7 +131,7 @@ fn Recorder.take_over(edit self) {
   @phase = :running
   if @standing < @record.entries.size { progress.say("  It wasn't decided, so it begins again") }
   @record.trim()
-  @bench.clear_leftovers()
+  @bench.workspace.clear_leftovers()
 }
 
 fn Recorder.run_and_save(edit self, wanted: Trial) -> Bench.run {
@@ -152,7 +155,7 @@ fn Recorder.run_and_save(edit self, wanted: Trial) -> Bench.run {
       and if is_fatal { Record.add never called } else { Record.add returned _ }
   }
 
-  is_first = @bench.reference(wanted.scene) is none
+  is_first = @bench.workspace.reference(wanted.scene) is none
   (answer, was_stopped) = tasks.limit_waits(@deadline - Clock.monotonic(), () => {
     (@bench.run(wanted.candidate, wanted.scene, wanted.limit), is_stopped())
   })
@@ -169,7 +172,7 @@ fn Recorder.run_and_save(edit self, wanted: Trial) -> Bench.run {
   // This ends the run, and the next one tries them again.
   if wanted.candidate == @bench.current and outcome is :rejected(_, _) { return answer }
 
-  made = if is_first { @bench.reference(wanted.scene) } else { none }
+  made = if is_first { @bench.workspace.reference(wanted.scene) } else { none }
   @record.add(Entry { trial: wanted, outcome, reference: made.map(path => save_reference(path)) })
   answer
 }
@@ -206,7 +209,7 @@ pub fn Recorder.close(self) {
   tasks.uncanceled(forever, () => {
     {
       // Without its log, the next run couldn't see a job that has got away.
-      if not @bench.has_running_job() { @bench.clear_leftovers() }
+      if not job_log.has_running_job(@bench.workspace.log()) { @bench.workspace.clear_leftovers() }
     } catch e {
       progress.say("racetune: files were left behind: {e}")
     }
