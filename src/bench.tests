@@ -31,7 +31,7 @@ fn with_bench(
 
 fn CommandBench.render(edit self, name: Str, scene: Str, picture: Str) -> Outcome {
   Exec.register_once("render", Script { steps: [:stdout(picture)] }, [name, scene])
-  @run_trial(named(name), scene, 5s)
+  @run_once(named(name), scene, 5s)
 }
 
 type Scene = cave | city | reef
@@ -129,7 +129,7 @@ fn CommandBench.render_by(
 ) -> Outcome {
   Exec.register_once("render", Script { steps: [:stdout("log"), :sleep(1h)] }, [name])
   (outcome, _) = tasks.all(
-    () => @run_trial(named(name), "cave", limit),
+    () => @run_once(named(name), "cave", limit),
     () => {
       _ = tasks.sleep(1m)
       write()

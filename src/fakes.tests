@@ -1,8 +1,8 @@
 // What several modules' tests share, such as a bench that runs no programs.
 import io
-import ./bench { Setup }
 import ./final { Terms }
 import ./identity { Identity }
+import ./setup { Setup }
 import ./space { Candidate, Choice, Knob }
 import ./trial { Bench, Outcome, Stage }
 

@@ -1,7 +1,7 @@
 // What tells one race from another: the command line, with its defaults filled in.
 import bytes { Bytes }
-import ./bench { Setup }
 import ./final { Count, Terms }
+import ./setup { Setup }
 import ./space { Knob }
 
 pub data Identity {

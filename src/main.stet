@@ -5,13 +5,14 @@ import cli
 import io
 import sockets
 import system
-import ./bench { CommandBench, Setup }
+import ./bench { CommandBench }
 import ./identity { Identity }
 import ./options { Options }
 import ./progress
 import ./race { Plan }
 import ./record { Refusal }
 import ./recorder { Recorder }
+import ./setup { Setup }
 import ./space { Candidate, Choice, are_distinct }
 import ./supervisor
 import ./trial { Abort, Bench, OutOfBudget }

@@ -1,10 +1,10 @@
 // The command line, and how it becomes a plan for the race.
 import cli
 import settings
-import ./bench { Retries, Setup }
 import ./final { Count, Percent }
 import ./identity { Identity }
 import ./race { Plan }
+import ./setup { Retries, Setup }
 import ./space { Knob }
 import ./template
 

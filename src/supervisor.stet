@@ -14,6 +14,8 @@ pub type Ending =
   | failed(Text)
   | crashed(Text)
 
+pub const left_processes_reason = "left processes running"
+
 // `log` gets the command's standard error, and its standard output too if there's no `output` file.
 pub data Job {
   words: List<Text>,
