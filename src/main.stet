@@ -10,8 +10,9 @@ import ./identity { Identity }
 import ./options { Options }
 import ./progress
 import ./race { Plan }
-import ./record { Refusal }
+import ./record
 import ./recorder { Recorder }
+import ./refusal { Refusal }
 import ./setup { Setup }
 import ./space { Candidate, Choice, are_distinct }
 import ./supervisor
@@ -60,6 +61,9 @@ fn recommend_on_record(plan: Plan, recording: Recording) -> Candidate {
 
   claim if succeeds { last recommend returned result }
 
+  // A record that's refused isn't tidied, and gets no table.
+  claim if fails Refusal(_) { Recorder.close never called }
+
   kept = record.open(recording.folder, recording.identity)
   if not kept.is_new {
     trials = kept.entries.size.with_noun("recorded trial", "recorded trials")
@@ -72,7 +76,7 @@ fn recommend_on_record(plan: Plan, recording: Recording) -> Candidate {
     keeper.confirm_end()
     settings
   } catch e {
-    keeper.close()
+    if e is not Refusal(_) { keeper.close() }
     fail e
   }
 
@@ -93,6 +97,18 @@ fn print_choices(choices: [Choice]) {
   for choice in choices {
     _ = Stdout.write("{choice.name}=".bytes + system.raw_name_bytes(choice.value) + "\n".bytes)
   }
+}
+
+const budget_message = "the budget is spent. The same command line carries the race on."
+
+// Says why there are no settings to print, and returns the exit code.
+fn report_stop(reason: Str, exit_code: u8, is_abandoned: Bool) -> u8 {
+  progress.say("racetune: {reason}")
+  if is_abandoned {
+    progress.say("Keep the current settings: the race didn't finish.")
+  }
+
+  exit_code
 }
 
 fn tune(plan: Plan, setup: Setup, recording: Recording?) -> u8 {
@@ -125,22 +141,13 @@ fn tune(plan: Plan, setup: Setup, recording: Recording?) -> u8 {
       }
     })
   }) catch e {
-    reason = match e {
-      Abort(abort) => abort.reason
-      io.Error(cause) => "{cause}"
-      OutOfBudget(_) => {
-        progress.say("racetune: the budget is spent. The same command line carries the race on.")
-        return 3
-      }
-      Refusal(refusal) => {
-        progress.say("racetune: {refusal.message()}")
-        return refusal.exit_code()
-      }
+    return match e {
+      Abort(abort) => report_stop(abort.reason, exit_code: 1, is_abandoned: true)
+      io.Error(cause) => report_stop("{cause}", exit_code: 1, is_abandoned: true)
+      OutOfBudget(_) => report_stop(budget_message, exit_code: 3, is_abandoned: false)
+      Refusal(refusal) =>
+        report_stop(refusal.message(), refusal.exit_code(), refusal.interrupts_race())
     }
-
-    progress.say("racetune: {reason}")
-    progress.say("Keep the current settings: the race didn't finish.")
-    return 1
   }
 
   print_choices(recommended.choices)

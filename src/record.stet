@@ -5,6 +5,7 @@ import io
 import ./identity { Identity }
 import ./inventory { Part }
 import ./journal { Journal }
+import ./refusal { Refusal }
 import ./space { Candidate }
 import ./trial { Outcome, Stage }
 
@@ -27,31 +28,6 @@ pub type Record {
   pub readonly entries: List<Entry>,
   pub readonly is_new: Bool,
   journal: Journal,
-}
-
-pub type Refusal =
-  | not_a_record
-  | different_race(changes: List<Text>)
-  | in_use
-  | still_running
-  | damaged(Text)
-
-pub fn Refusal.message(self) -> Text {
-  match self {
-    :not_a_record => "what --record names is not a record, and isn't an empty folder"
-    :different_race(changes) => "the record is of a different race: {changes.join("; ")}"
-    :in_use => "the record is in use by another tuner"
-    :still_running =>
-      "the record is in use: a trial or a check from an earlier run is still running"
-    :damaged(detail) => "the record is damaged: {detail}"
-  }
-}
-
-pub fn Refusal.exit_code(self) -> u8 {
-  match self {
-    :not_a_record | :different_race(_) => 2
-    :in_use | :still_running | :damaged(_) => 1
-  }
 }
 
 // Starts a new record if the folder is missing or empty, and otherwise changes nothing.
@@ -108,9 +84,7 @@ fn start(folder: Path, path: Path, race: Identity) {
   journal.create(path, bytes.encode(race))
 }
 
-fn unreadable(line_number: Int) -> Refusal {
-  :damaged("line {line_number} of {journal_name} can't be understood")
-}
+fn unreadable(line_number: Int) -> Refusal { :unreadable(journal_name, line_number) }
 
 pub fn Record.add(edit self, entry: Entry) {
   claim if succeeds {

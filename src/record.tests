@@ -58,13 +58,13 @@ test "a record is only in use while it's open" {
 test "a journal that can't be understood is damaged, and is left as it is" {
   contents = each("", "noise", "noise\n", "noise\nnoise\n")
   Fs.write_file("r/racetune.journal", contents)
-  expect open("r", two_scenes()) fails Refusal.damaged(_)
+  expect open("r", two_scenes()) fails Refusal.unreadable(_, _)
   expect io.read_text("r/racetune.journal") == contents
 }
 
 test "a folder in the journal's place is damage" {
   io.make_folders("r/racetune.journal")
-  expect open("r", two_scenes()) fails Refusal.damaged(_)
+  expect open("r", two_scenes()) fails Refusal.unreadable(_, _)
 }
 
 test "a pass only stands once it's complete, or the challenger is out" {

@@ -6,7 +6,8 @@ import ./bench { CommandBench }
 import ./inventory { Part }
 import ./job_log
 import ./progress
-import ./record { Entry, Record, Refusal, Trial }
+import ./record { Entry, Record, Trial }
+import ./refusal { Refusal }
 import ./space { Candidate }
 import ./spreadsheet
 import ./trial { Bench, Outcome, Stage }
@@ -16,7 +17,7 @@ import ./workspace { Workspace }
 const earlier_job_limit = 5s
 
 // The folder isn't changed until a trial has to be run, since the record may yet be refused.
-type Phase = replaying | running | refused
+type Phase = replaying | running
 
 pub type Recorder {
   record: Record,
@@ -59,7 +60,7 @@ pub Recorder is Bench {
         and if entry.trial == Trial { stage: old @stage, candidate, scene, limit } {
           result == :ok(entry.outcome) and @replayed == old @replayed + 1
         } else {
-          result is :broken(_) and @phase is :refused
+          result is :refused(_)
         }
     }
 
@@ -83,7 +84,7 @@ pub Recorder is Bench {
       @run_and_save(wanted)
     } catch e {
       match e {
-        Refusal(refusal) => :broken(refusal.message())
+        Refusal(refusal) => :refused(refusal)
         io.Error { reason: :canceled, .. } => :canceled
         io.Error(cause) => :broken("the record couldn't be saved: {cause}")
       }
@@ -93,28 +94,21 @@ pub Recorder is Bench {
 
 fn Recorder.replay(edit self, wanted: Trial) -> Outcome {
   entry = @record.entries[@replayed]
-  if entry.trial != wanted {
-    fail @refuse("trial {@replayed + 1} isn't the one that's due")
-  }
+  if entry.trial != wanted { fail Refusal.wrong_trial(@replayed + 1) }
 
   @replayed += 1
   entry.outcome
 }
 
-fn Recorder.refuse(edit self, detail: Str) -> Refusal {
-  @phase = :refused
-  :damaged(detail)
-}
-
 // A reference that has lost a part would have good outputs rejected, and that would be recorded.
-fn Recorder.confirm_references(edit self) {
+fn Recorder.confirm_references(self) {
   is_exact = @record.identity.setup.check is none  // The user's check may keep files in one.
   for entry in @record.entries {
     expected = entry.reference else continue
     scene = entry.trial.scene
     path = @bench.workspace.reference(scene) else panic("a scene that was finished has a reference")
     if inventory.damage(path, expected, is_exact) is some(detail) {
-      fail @refuse("in the reference for {scene}, {detail}")
+      fail Refusal.damaged_reference(scene, detail)
     }
   }
 }
@@ -123,10 +117,7 @@ fn Recorder.confirm_references(edit self) {
 fn Recorder.take_over(edit self) {
   @confirm_references()
   limit = min(earlier_job_limit, @deadline - Clock.monotonic())
-  if not job_log.wait_for_earlier_job(@bench.workspace.log(), limit) {
-    @phase = :refused
-    fail Refusal.still_running
-  }
+  if not job_log.wait_for_earlier_job(@bench.workspace.log(), limit) { fail Refusal.still_running }
 
   @phase = :running
   if @standing < @record.entries.size { progress.say("  It wasn't decided, so it begins again") }
@@ -197,15 +188,12 @@ table settling_time(outcome: Outcome) -> Duration {
 }
 
 // A race that's decided has used all its entries.
-pub fn Recorder.confirm_end(edit self) {
-  if @phase is :replaying and @replayed < @record.entries.size {
-    fail @refuse("it goes on after the race is decided")
-  }
+pub fn Recorder.confirm_end(self) {
+  if @phase is :replaying and @replayed < @record.entries.size { fail Refusal.extra_trials }
 }
 
-// Tidies the folder and writes its table, however the run has ended.
+// Tidies the folder and writes its table, at the end of any run that wasn't refused.
 pub fn Recorder.close(self) {
-  if @phase is :refused { return }
   tasks.uncanceled(forever, () => {
     {
       // Without its log, the next run couldn't see a job that has got away.

@@ -31,7 +31,7 @@ test "an entry only answers for its own stage, settings, scene and limit" {
     if recorded == due {
       expect answer == :ok(:cut_off)
     } else {
-      expect answer == :broken("the record is damaged: trial 1 isn't the one that's due")
+      expect answer == :refused(:wrong_trial(1))
     }
 
     expect Exec.calls == []
@@ -40,7 +40,6 @@ test "an entry only answers for its own stage, settings, scene and limit" {
 
 test "an entry that the race has no use for is damage" {
   scenarios.run(idle, autostart: false, () => {
-    var keeper = recorder_with(due)
-    expect keeper.confirm_end() fails Refusal.damaged(_)
+    expect recorder_with(due).confirm_end() fails Refusal.extra_trials
   })
 }

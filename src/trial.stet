@@ -1,4 +1,5 @@
 // A trial is one run of the command, with one candidate's settings, on one scene.
+import ./refusal { Refusal }
 import ./space { Candidate }
 
 // What came of one trial, or of a candidate's trials on several scenes.
@@ -16,7 +17,7 @@ pub type Stage = baseline | round(Int) | pass(Int)
 pub port Bench {
   begin(stage: Stage)  // The trials that follow belong to this stage.
   run(candidate: Candidate, scene: Str, limit: Duration) within forever
-    -> ok(Outcome) | broken(Text) | out_of_budget
+    -> ok(Outcome) | broken(Text) | refused(Refusal) | out_of_budget
     guarded claim if result is :ok(:finished(time)) { 0s <= time <= limit }
 }
 
@@ -68,6 +69,11 @@ pub fn time_scenes(candidate: Candidate, scenes: [Text], allowance: Duration) ->
   claim if succeeds and result is :cut_off { micros_used() >= allowance.micros() }
   claim if succeeds and result is :rejected(_, _) { Bench.run returned :ok(:rejected(_, _)) }
 
+  // A refusal is passed on as it is.
+  claim every Bench.run returned answer {
+    if answer is :refused(given) { fails Refusal(given) }
+  }
+
   var used = 0s
   for scene in scenes {
     if used >= allowance { return :cut_off }
@@ -75,6 +81,7 @@ pub fn time_scenes(candidate: Candidate, scenes: [Text], allowance: Duration) ->
       :ok(:finished(time)) => used += time
       :ok(unfinished) => return unfinished
       :broken(reason) => fail Abort { reason }
+      :refused(refusal) => fail refusal
       :out_of_budget => fail OutOfBudget {}
       :canceled | :timed_out | :malformed => fail Abort { reason: "interrupted" }
     }
