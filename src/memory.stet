@@ -2,74 +2,108 @@
 // control group would, and doesn't count address space that's only reserved, as RLIMIT_AS would.
 import io
 import unix
+import ./pace { Pace }
 import ./proc { Processes, bytes_in, memory_report, read_unless_gone, trial_processes }
 import ./shmem
 
-// `rest` is how long to wait before the next look.
+const sampling = Pace { shortest_rest: 20ms, longest_rest: 500ms }
+const counting = Pace { shortest_rest: 20ms, longest_rest: 5s }
+
 pub type Watch {
   pub readonly ceiling: Int,
-  pub readonly rest: Duration = 0s,
-  latest: Count? = none,
+  pub readonly due: Duration = 0s,  // How long after the job's start to look next.
+  latest: ExactCount? = none,
   least_shmem: Int = Int.max_value(),  // The least shared memory that the machine has had.
 }
 
+// The figures that are quick to read, which every look takes.
+data Sample {
+  began: MonotonicTime,
+  processes: Processes,
+  resident: Int,   // This has a shared page once for each process.
+  new_shmem: Int,  // The shared memory that the machine has gained.
+  machine_anonymous: Int,
+}
+
 // A trial's memory with shared pages counted once. For that the kernel walks each process's page
-// tables, which is slow and disturbs the timing. So a count is kept until it's `due`, unless the
-// figures that are quick to read say that the trial may have outgrown the ceiling.
-data Count { total: Int, bound: Int, anonymous: Int, due: MonotonicTime }
+// tables, which is slow and disturbs the timing. So a count is kept until it `expires`, unless a
+// sample says that the trial may have outgrown the ceiling. Growth is measured from the `base_`
+// figures.
+data ExactCount { total: Int, base_upper_bound: Int, base_anonymous: Int, expires: MonotonicTime }
 
 pub fn Watch.new(ceiling: Int) -> Watch { Watch { ceiling } }
 
-// Takes one look, and returns how much memory the trial has used if that's over the ceiling.
-pub fn Watch.look(edit self) -> Int? {
+// Takes one look at a trial that has run for `used`, and returns how much memory it has if that's
+// over the ceiling.
+pub fn Watch.look(edit self, used: Duration) -> Int? {
   claim @ceiling == old @ceiling
   claim if succeeds and result is some(bytes) { bytes > @ceiling }
 
   began = Clock.monotonic()
   processes = trial_processes()
   (resident, peak) = resident_and_peak(processes)
-  @rest = rest_after(began, longest: 500ms)
+  @due = used + sampling.rest_after(began)
   if peak > @ceiling { return peak }
 
-  machine = io.read("/proc/meminfo")
-  (anonymous, all_shmem) = (bytes_in(machine, "AnonPages:"), bytes_in(machine, "Shmem:"))
-  @least_shmem = min(@least_shmem, all_shmem)
-  new_shmem = all_shmem - @least_shmem
-
-  // This has a shared page once for each process, so no count could be higher.
-  bound = resident + new_shmem
-  if bound <= @ceiling {
+  (new_shmem, machine_anonymous) = @read_machine()
+  sample = Sample { began, processes, resident, new_shmem, machine_anonymous }
+  if sample.upper_bound() <= @ceiling {
     @latest = none
     return none
   }
 
-  if edit @latest is some(count) {
-    count.anonymous = min(count.anonymous, anonymous)
-    if began < count.due and count.estimate(bound, anonymous) <= @ceiling { return none }
-  }
+  if @needs_count(sample) { @count_excess(sample) } else { none }
+}
 
-  was_over = @latest is some(count) and count.total > @ceiling
-  total = exact_total(processes, new_shmem)
-  (after, _) = resident_and_peak(trial_processes())
-  (least, most) = (min(resident, after) + new_shmem, max(resident, after) + new_shmem)
-  due = Clock.monotonic() + rest_after(began, longest: 5s)
-  @latest = Count { total, bound: least, anonymous, due }
+// Returns the shared memory that the machine has gained, and all its anonymous memory. Each is
+// taken to grow from the lowest that it has been.
+fn Watch.read_machine(edit self) -> (Int, Int) {
+  report = io.read("/proc/meminfo")
+  (anonymous, all_shmem) = (bytes_in(report, "AnonPages:"), bytes_in(report, "Shmem:"))
+  @least_shmem = min(@least_shmem, all_shmem)
+  if edit @latest is some(count) { count.base_anonymous = min(count.base_anonymous, anonymous) }
+  (all_shmem - @least_shmem, anonymous)
+}
 
-  // While processes start and end, a count can have a page twice. So it takes two in a row, and the
-  // second is scaled down by as much as the trial changed meanwhile.
-  used = total.mul_div(least, most, :floor) else panic("a trial that's counted has some memory")
-  if was_over and used > @ceiling { used } else { none }
+// No count could be higher than this.
+fn Sample.upper_bound(self) -> Int { @resident + @new_shmem }
+
+fn Watch.needs_count(self, sample: Sample) -> Bool {
+  count = @latest else return true
+  sample.began >= count.expires or count.estimate(sample) > @ceiling
 }
 
 // Writing to a shared page copies it. That adds to the machine's anonymous memory, but to no
 // process's resident size.
-fn Count.estimate(self, bound: Int, anonymous: Int) -> Int {
-  @total + max(bound - @bound, anonymous - @anonymous)
+fn ExactCount.estimate(self, sample: Sample) -> Int {
+  @total + max(sample.upper_bound() - @base_upper_bound, sample.machine_anonymous - @base_anonymous)
 }
 
-// Slow work is done less often, to leave the machine to the trial.
-fn rest_after(began: MonotonicTime, longest: Duration) -> Duration {
-  min(max(20ms, (Clock.monotonic() - began) * 20), longest)
+// Takes a count, and returns the trial's memory if it's surely over the ceiling. While processes
+// start and end, a count can have a page twice. So it takes two in a row, and the second is scaled
+// down.
+fn Watch.count_excess(edit self, sample: Sample) -> Int? {
+  was_over = @latest is some(earlier) and earlier.total > @ceiling
+  (count, scaled_total) = take_count(sample)
+  @latest = count
+  if was_over and scaled_total > @ceiling { scaled_total } else { none }
+}
+
+// Also returns the count's total, scaled down by as much as the trial grew or shrank meanwhile.
+fn take_count(sample: Sample) -> (ExactCount, Int) {
+  total = exact_total(sample.processes, sample.new_shmem)
+  (resident_now, _) = resident_and_peak(trial_processes())
+  smaller_bound = min(sample.resident, resident_now) + sample.new_shmem
+  larger_bound = max(sample.resident, resident_now) + sample.new_shmem
+  count = ExactCount {
+    total,
+    base_upper_bound: smaller_bound,
+    base_anonymous: sample.machine_anonymous,
+    expires: Clock.monotonic() + counting.rest_after(sample.began),
+  }
+
+  scaled_total = total.mul_div(smaller_bound, larger_bound, :floor)
+  (count, scaled_total else panic("a trial that's counted has some memory"))
 }
 
 // The sum of the processes' resident sizes, and the most that any one of them has had.

@@ -6,14 +6,14 @@ with Fs, Disk, FileInfo, FileControl = FakeDisk.new(), Process = FakeProcess.new
 
 fn two_looks(ceiling: Int) -> (Int?, Int?) {
   var watch = Watch(ceiling)
-  first = watch.look()
-  (first, watch.look())
+  first = watch.look(0s)
+  (first, watch.look(0s))
 }
 
 test "one process's peak counts at once, even after it has given the memory back" {
   list_trial("10")
   set_memory(10, resident: 1, peak: 100)
-  expect Watch(100 * kib - 1).look() == 100 * kib
+  expect Watch(100 * kib - 1).look(0s) == 100 * kib
   expect two_looks(100 * kib) is (none, none)
 }
 
@@ -40,10 +40,10 @@ test "a total has to be over the ceiling in two looks in a row" {
   var watch = Watch(100 * kib)
   for resident in [60, 10, 60] {
     set_memory(11, resident)
-    expect watch.look() is none
+    expect watch.look(0s) is none
   }
 
-  expect watch.look() == 120 * kib
+  expect watch.look(0s) == 120 * kib
 }
 
 test "a process that's exiting or gone doesn't hide the others" {
@@ -167,15 +167,15 @@ test "a cache counts once for all that's been filled, whoever did it" (
     for pid in [10, 11] { set_memory(pid, resident: 1) }
     set_machine(shmem: others)
     var watch = Watch(ceiling)
-    expect watch.look() is none
+    expect watch.look(0s) is none
 
     for pid in [10, 11] { set_maps(pid, mappings) }
     set_memory(10, resident: 10 + in_use)
     Fs.write_file("/proc/10/smaps_rollup", "Pss: {10 + in_use} kB\nPss_Shmem: {in_use} kB\n")
     set_memory(11, resident: 10)
     set_machine(shmem: others + filled)
-    expect watch.look() is none
-    expect watch.look() == if total > ceiling { some(total) } else { none }
+    expect watch.look(0s) is none
+    expect watch.look(0s) == if total > ceiling { some(total) } else { none }
   }
 }
 
@@ -186,10 +186,10 @@ fn looks_through(sizes: [Int]) -> Int? {
   var watch = Watch(100 * kib)
   for size in sizes {
     set_machine(shmem: size)
-    expect watch.look() is none
+    expect watch.look(0s) is none
   }
 
-  watch.look()
+  watch.look(0s)
 }
 
 test "shared memory that the trial hasn't mapped isn't its own" {

@@ -213,8 +213,8 @@ fn watch(child: exec.Child, started: MonotonicTime, job: Job, resumes: SignalQue
 
     var rest = terminal_watch.due - used
     if edit memory_watch is some(watcher) {
-      if watcher.look() is some(bytes) { return :over_memory(bytes) }
-      rest = min(rest, watcher.rest)
+      if watcher.look(used) is some(bytes) { return :over_memory(bytes) }
+      rest = min(rest, watcher.due - used)
     }
 
     // An error stands, and what the command left is gone within the grace period.

@@ -2,10 +2,12 @@
 // never gets a key, and Linux stops it if it reads the terminal or changes its modes.
 import file_details
 import unix
+import ./pace { Pace }
 import ./proc { Access }
 import ./progress
 
-const interval = 1s
+// A look is slow if the job has many open files.
+const looking = Pace { shortest_rest: 1s, longest_rest: 5s }
 
 // A sign that's less than certain has to be there in this many looks in a row.
 const patience = 3
@@ -22,7 +24,7 @@ pub type Watch {
 
 pub fn Watch.new() -> Watch {
   terminal = proc.stat_of(Process.pid())?.terminal
-  Watch { terminal, due: if terminal is none { forever } else { interval } }
+  Watch { terminal, due: if terminal is none { forever } else { looking.shortest_rest } }
 }
 
 // Takes one look at a job that has run for `used`, and whose own process is `command`.
@@ -30,9 +32,7 @@ pub fn Watch.is_stuck(edit self, command: Int, used: Duration) -> Bool {
   if @terminal is none { return false }
   began = Clock.monotonic()
   is_stuck = @look(command)
-
-  // A job with many open files is looked at less often, to leave the machine to it.
-  @due = used + min(max(interval, (Clock.monotonic() - began) * 20), 5s)
+  @due = used + looking.rest_after(began)
   is_stuck
 }
 
