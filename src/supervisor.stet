@@ -188,41 +188,72 @@ fn watch(child: exec.Child, started: MonotonicTime, job: Job, resumes: SignalQue
     last Exec.has_ended returned true and exec.wait_for_end never called
   }
 
-  pid = Exec.pid(child)
-  var has_exited = false, terminal_watch = tty.Watch()
-  var memory_watch = job.memory_ceiling.map(ceiling => memory.Watch(ceiling))
+  var lookout = Lookout(Exec.pid(child), job)
   loop {
-    invariant not has_exited or was_seen_to_exit()
+    invariant not lookout.is_limit_lifted or was_seen_to_exit()
     invariant job.memory_ceiling is none
       or memory.Watch.look.calls.size >= Exec.wait_without_reaping.calls.size
 
     if tasks.is_canceled() { fail Interrupted {} }
 
     // The clock is read second, so a timing is never shorter than the run.
-    has_ended = Exec.has_ended(child)
+    has_whole_tree_ended = Exec.has_ended(child)
     used = Clock.monotonic() - started
-    if has_ended { return judge_exit(child, used, job) }
-    if used >= min(terminal_watch.due, job.time_limit) {
-      if terminal_watch.is_stuck(pid, used) { return :failed("stuck at the terminal") }
-    }
+    if has_whole_tree_ended { return judge_exit(child, used, job) }
 
-    if used >= job.time_limit and not has_exited {
-      has_exited = has_exited_with_error(pid) or Exec.has_ended(child)
-      if not has_exited { return :out_of_time }
-    }
+    if lookout.is_stuck(used) { return :failed("stuck at the terminal") }
+    if lookout.is_out_of_time(child, used) { return :out_of_time }
+    if lookout.excess_memory(used) is some(bytes) { return :over_memory(bytes) }
 
-    var rest = terminal_watch.due - used
-    if edit memory_watch is some(watcher) {
-      if watcher.look(used) is some(bytes) { return :over_memory(bytes) }
-      rest = min(rest, watcher.due - used)
-    }
-
-    // An error stands, and what the command left is gone within the grace period.
-    limit = if has_exited { forever } else { job.time_limit }
-    timeout = min(rest, limit - (Clock.monotonic() - started))
-    wait_up_to(child, timeout, resumes)
+    time_left = lookout.time_left(Clock.monotonic() - started)
+    wait_up_to(child, min(lookout.due() - used, time_left), resumes)
   }
 }
+
+// Looks for reasons to end a job that's still running. Its times, such as `used`, are all measured
+// from the job's start.
+type Lookout {
+  command_pid: Int,
+  time_limit: Duration,
+  is_limit_lifted: Bool = false,
+  terminal_watch: tty.Watch,
+  memory_watch: memory.Watch?,
+}
+
+fn Lookout.new(command_pid: Int, job: Job) -> Lookout {
+  Lookout {
+    command_pid,
+    time_limit: job.time_limit,
+    terminal_watch: tty.Watch(),
+    memory_watch: job.memory_ceiling.map(ceiling => memory.Watch(ceiling)),
+  }
+}
+
+// There's a look at the time limit too, so that a job that's stuck isn't taken for a slow one.
+fn Lookout.is_stuck(edit self, used: Duration) -> Bool {
+  used >= min(@terminal_watch.due, @time_limit) and @terminal_watch.is_stuck(@command_pid, used)
+}
+
+// An error stands, and what the command left is gone within the grace period. So the limit is
+// lifted if it has exited with one, or if its whole tree has just ended and is yet to be judged.
+fn Lookout.is_out_of_time(edit self, child: exec.Child, used: Duration) -> Bool {
+  if used < @time_limit or @is_limit_lifted { return false }
+  if not has_exited_with_error(@command_pid) and not Exec.has_ended(child) { return true }
+  @is_limit_lifted = true
+  false
+}
+
+fn Lookout.time_left(self, used: Duration) -> Duration {
+  if @is_limit_lifted { forever } else { @time_limit - used }
+}
+
+fn Lookout.excess_memory(edit self, used: Duration) -> Int? {
+  edit watcher = @memory_watch else return none
+  watcher.look(used)
+}
+
+// When to look next.
+fn Lookout.due(self) -> Duration { min(@terminal_watch.due, @memory_watch?.due else forever) }
 
 // The command's own process stays listed, as a zombie, until the rest of its tree has ended.
 fn has_exited_with_error(pid: Int) -> Bool {
