@@ -1,12 +1,10 @@
 // The final: the winner of the rounds and the current settings are both timed afresh.
+import ./numbers { Percent, Positive }
 import ./progress
 import ./space { Candidate }
 import ./trial { Abort, Bench, has_always_finished, time_scenes, timing_at }
 
-pub type Count = Int where 1 <= it
-pub type Percent = Int where 0 <= it <= 99
-
-pub data Terms { passes: Count, margin: Percent }
+pub data Terms { passes: Positive, margin: Percent }
 
 // Each side's total for one run through all the scenes.
 pub data Pass { current: Duration, challenger: Duration }

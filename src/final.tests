@@ -1,4 +1,5 @@
 import ./fakes { bench, named }
+import ./numbers { Percent }
 import ./trial { Bench, Fault }
 
 with Bench = bench([("old", :finished(100s)), ("new", :finished(90s))])
@@ -37,9 +38,15 @@ test "a challenger that's rejected or cut off in the last pass loses" {
   expect verdict() == :keep(:unfinished)
 }
 
-test "a challenger doesn't win because the current settings crashed" {
-  Bench.outcomes["old"] = :rejected("cave", :failed("crashed"))
-  expect verdict() fails Abort { reason: "the current settings were rejected on cave: crashed" }
+test "a challenger doesn't win because the current settings crashed or failed" {
+  (fault, detail) = each(
+    (Fault.crashed("killed by signal 11"), "killed by signal 11"),
+    (:failed("exit code 1"), "exit code 1"),
+  )
+
+  Bench.outcomes["old"] = :rejected("cave", fault)
+  expect verdict() fails Abort { reason }
+    and reason == "the current settings were rejected on cave: {detail}"
 }
 
 test "each pass is judged by its own two timings" {

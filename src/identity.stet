@@ -1,6 +1,7 @@
 // What tells one race from another: the command line, with its defaults filled in.
 import bytes { Bytes }
-import ./final { Count, Terms }
+import ./final { Terms }
+import ./numbers { Positive }
 import ./setup { Setup }
 import ./space { Knob }
 
@@ -8,10 +9,10 @@ pub data Identity {
   scenes: List<Text>,
   knobs: List<Knob>,
   setup: Setup,
-  candidates: Count,
+  candidates: Positive,
   seed: Int,
-  first_scenes: Count,
-  slowdown: Count,
+  first_scenes: Positive,
+  slowdown: Positive,
   terms: Terms,
 }
 

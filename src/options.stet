@@ -1,8 +1,9 @@
 // The command line, and how it becomes a plan for the race.
 import cli
 import settings
-import ./final { Count, Percent }
+import ./final
 import ./identity { Identity }
+import ./numbers { Percent, Positive }
 import ./race { Plan }
 import ./setup { Retries, Setup }
 import ./space { Knob }
@@ -18,16 +19,16 @@ pub data Options {
   alternatives: List<(Text, Text)>,  // other values for it, with commas between
   memory: Text?,  // the ceiling on a trial's resident memory, such as 512M or 8G
   check: Text?,  // a shell line that passes or fails $OUT, given $REFERENCE and $SCENE
-  check_limit: Count?,  // how long each run of --check may take (600 by default)
-  candidates: Count = 16,  // how many combinations to sample
+  check_limit: Positive?,  // how long each run of --check may take (600 by default)
+  candidates: Positive = 16,  // how many combinations to sample
   seed: Int = 1,  // which sample to draw
-  first_scenes: Count = 2,  // how many scenes the first round has
-  slowdown: Count = 3,  // give up on a candidate at N times the current settings' time
-  passes: Count = 3,  // how many times the final compares the two
+  first_scenes: Positive = 2,  // how many scenes the first round has
+  slowdown: Positive = 3,  // give up on a candidate at N times the current settings' time
+  passes: Positive = 3,  // how many times the final compares the two
   margin: Percent = 2,  // the winner has to save more than this in every pass
   retries: Retries = 0,  // try a trial that fails up to N more times
   record: cli.File?,  // keep the race in this folder, or carry on the one that's there
-  budget: Count?,  // stop after this long, with exit code 3 (needs --record)
+  budget: Positive?,  // stop after this long, with exit code 3 (needs --record)
   operands: List<Operand>,
 }
 

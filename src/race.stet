@@ -1,5 +1,6 @@
 // The whole race: a baseline, rounds until one candidate is left, and the final.
-import ./final { Count, Verdict, time_current }
+import ./final { Verdict, time_current }
+import ./numbers { Positive }
 import ./progress
 import ./round
 import ./space { Candidate, are_distinct }
@@ -11,9 +12,9 @@ pub data Plan {
   current: Candidate,
   candidates: List<Candidate>,
   scenes: Scenes,
-  first_scenes: Count,
+  first_scenes: Positive,
   // A candidate is given up on when it has taken this many times as long as the current settings.
-  slowdown: Count,
+  slowdown: Positive,
   terms: final.Terms,
 }
 

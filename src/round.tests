@@ -46,7 +46,7 @@ test "the same candidates advance as if nobody were cut off" (
     names.push("{at}")
     Bench.outcomes["{at} cave"] = :finished(entrant.cave * 1s)
     Bench.outcomes["{at} city"] = if entrant.is_faulty {
-      :rejected("city", :failed("crashed"))
+      :rejected("city", :crashed("killed by signal 11"))
     } else {
       :finished(entrant.city * 1s)
     }
