@@ -5,12 +5,10 @@ import sockets { FakeSignals }
 import system
 import tasks
 import server/scenarios
-import ./fakes { named }
+import ./fakes { idle, named }
 
-// A wait for the scene's own signals takes too many steps for trials that last an hour.
+// A wait for the simulated machine's own signals takes too many steps for trials that last an hour.
 with scenarios, Signals = FakeSignals.new()
-
-fn idle() -> u8 { 0 }
 
 fn with_bench(
   check: Text?,

@@ -6,6 +6,9 @@ import ./setup { Setup }
 import ./space { Candidate, Choice, Knob }
 import ./trial { Bench, Outcome, Stage }
 
+// Stands in for main, in a test that only needs the simulated machine.
+pub fn idle() -> u8 { 0 }
+
 pub fn named(name: Str) -> Candidate { Candidate { choices: [Choice { name: "id", value: name }] } }
 
 pub fn name_of(candidate: Candidate) -> Text { candidate.choices[0].value }

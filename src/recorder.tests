@@ -1,11 +1,9 @@
 // These tests forge records that no run of this build would write. main.tests has the real ones.
 import exec
 import server/scenarios
-import ./fakes { named, two_scenes }
+import ./fakes { idle, named, two_scenes }
 
 with scenarios
-
-fn idle() -> u8 { 0 }
 
 const due = Trial { stage: :round(1), candidate: named("new"), scene: "cave", limit: 5s }
 

@@ -29,3 +29,9 @@ test "an interrupted trial has no outcome" {
   Bench.run.answer_next(each(:canceled, :timed_out, :malformed))
   expect time_scenes(named("a"), scenes, 10s) fails Abort { reason: "interrupted" }
 }
+
+test "a refusal ends the candidate's trials, and is passed on as it is" (refusal: Refusal) {
+  Bench.run.answer_next(:refused(refusal))
+  expect time_scenes(named("a"), scenes, 10s) fails Refusal(passed) and passed == refusal
+  expect Bench.run.calls.size == 1
+}
