@@ -6,17 +6,15 @@ set -eu
 # at_starts NUMBERS LINE: writes a renderer that runs the line in those starts. It adds to its
 # frame, so one that's left by an earlier attempt would fail the output check.
 at_starts() {
-  rm -f log
+  rm -f starts
   cat > render <<END
-echo "\$1" >> log
-n=\$(wc -l < log)
+echo "\$1" >> starts
+n=\$(wc -l < starts)
 echo "\$2" >> "\$3/frame"
 case \$n in $1) $2;; esac
 sleep "\$1"
 END
 }
-
-ran() { [ "$(wc -l < log)" = "$1" ] || fail "expected $1 starts, but got $(wc -l < log)"; }
 
 no_licence='echo "no licence at start $n" >&2; exit 75'
 race='--passes 1 --current a=0.3 --try a=0.05 s -- sh render {a} {scene} {out}'

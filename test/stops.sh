@@ -8,7 +8,7 @@ cat > interrupt <<'END'
 [ -e signal ] || exit 0
 signal=$(cat signal)
 rm signal
-kill -"$signal" "$(cat tuner)"
+kill -"$signal" "$(cat tuner.pid)"
 eval "$ENDING"
 END
 
@@ -26,8 +26,7 @@ stopped_by() {
   expected_code=$((128 + $1))
   shift
   code=0
-  env --default-signal sh -c 'echo $$ > tuner; exec "$0" "$@"' "$PROGRAM" "$@" > out 2> err \
-    || code=$?
+  env --default-signal ./save_pid "$PROGRAM" "$@" > out 2> err || code=$?
   [ $code = $expected_code ] || fail "expected exit code $expected_code, but got $code"
   recommends ''
   [ "$(wc -l < r/trials.csv)" = 3 ] || fail "a trial that was under way was recorded"
@@ -50,7 +49,7 @@ done
 echo 0 > signal
 PLACE=trial
 ENDING='python3 -c "import os, time; held = b\"x\" * (1 << 30)
-os.kill($(cat tuner), 9); time.sleep(60)"'
+os.kill($(cat tuner.pid), 9); time.sleep(60)"'
 stopped_by 9 "$@"
 
 # This trial starts a second tuner on the same folder.

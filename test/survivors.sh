@@ -10,7 +10,7 @@ cat > render <<'END'
   if [ "$1" = slow ]; then
     sleep 1
   elif mkdir killed; then
-    kill -9 $PPID "$(cat tuner)"
+    kill -9 $PPID "$(cat tuner.pid)"
     timeout 30 sh -c 'until [ -e go ]; do sleep 0.1; done'
   fi
   echo "$2" >> "$3/frames"
@@ -20,7 +20,7 @@ END
 race='--record r --passes 1 --current a=slow --try a=fast s -- sh render {a} {scene} {out}'
 trap 'touch go' EXIT
 
-sh -c 'echo $$ > tuner; exec "$0" "$@"' "$PROGRAM" $race > out 2> err && fail "it wasn't killed"
+./save_pid "$PROGRAM" $race > out 2> err && fail "it wasn't killed"
 
 before=$(ls -liR r)
 for budget in '--budget 1' ''; do

@@ -3,31 +3,29 @@
 set -eu
 . "$(dirname "$0")/helpers.sh"
 
-# Counts the runs of a command, and suspends the tuner in the one whose number is $PAUSED.
+# Counts the starts of a command, and suspends the tuner in the one whose number is $PAUSED.
 cat > count <<'END'
 #!/bin/sh
-echo >> runs
-[ "$(wc -l < runs)" != "$PAUSED" ] || kill -"$SIGNAL" "$(cat tuner)"
+echo >> starts
+[ "$(wc -l < starts)" != "$PAUSED" ] || kill -"$SIGNAL" "$(cat tuner.pid)"
 END
 chmod +x count
 
-# tune_with_pause RUN ARGUMENTS...: races to the end, with a pause of two seconds in that run.
+# tune_with_pause START ARGUMENTS...: races to the end, with a pause of two seconds in that start.
 tune_with_pause() {
   export PAUSED=$1
   shift
-  rm -f runs
-  : > tuner
+  rm -f starts
+  : > tuner.pid
 
   # `timeout` makes a process group that isn't an orphan, so that Linux doesn't drop SIGTSTP.
-  timeout -k 5 40 sh -c 'echo $$ > tuner; exec "$0" "$@"' "$PROGRAM" "$@" > out 2> err &
-  timeout 20 sh -c 'until grep -qs "^State:.T" "/proc/$(cat tuner)/status"; do sleep 0.05; done' \
+  timeout -k 5 40 ./save_pid "$PROGRAM" "$@" > out 2> err &
+  timeout 20 sh -c 'until grep -qs "^State:.T" "/proc/$(cat tuner.pid)/status"; do sleep 0.05; done' \
     || fail "the tuner wasn't suspended"
   sleep 2
-  kill -CONT "$(cat tuner)"
+  kill -CONT "$(cat tuner.pid)"
   wait $! || fail "the race ended with exit code $?"
 }
-
-ran() { [ "$(wc -l < runs)" = "$1" ] || fail "expected $1 runs, but got $(wc -l < runs)"; }
 
 # The baseline has two trials. In the final, the third is the challenger's, and then comes the
 # current settings'.
@@ -52,7 +50,7 @@ cat > render <<'END'
 exec 9> lock
 flock -n 9 && [ -z "$(ls -A "$3")" ] || exit 1
 echo "$2" > "$3/frame"
-[ ! -e runs ] || exec sleep "$1"
+[ ! -e starts ] || exec sleep "$1"
 echo noise | tee "$3/frame" > "$3/extra"
 trap '' TERM
 ./count

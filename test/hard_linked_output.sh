@@ -1,5 +1,6 @@
 #!/bin/sh
-# Races a command that renders to a file of its own, and then links that into the output.
+# Races a command that renders to a file of its own, and then hard-links that into the output. With
+# some settings it also puts a file or a link in the place of the output folder.
 set -eu
 . "$(dirname "$0")/helpers.sh"
 

@@ -1,5 +1,6 @@
 #!/bin/sh
-# Races real processes, most of which misbehave.
+# Races commands that crash, hang, leave processes or can't be started, and signals the tuner in the
+# middle of one.
 set -eu
 . "$(dirname "$0")/helpers.sh"
 
