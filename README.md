@@ -5,7 +5,7 @@ racetune finds fast settings for a Linux command, such as a renderer's thread co
 You give it the command, the settings that you use now, other values to try, and a few *scenes*. A scene is a test input, such as a file to render or to sort, and the tuner just passes its name to the command. Each combination of values is a *candidate*, and one run of a candidate on one scene is a *trial*. The tuner runs one trial at a time, drops the candidates that are slow, wrong or too large, and only recommends a change if the best one beats your current settings.
 
 ## A first race
-These commands build the tuner, and then tune the threads and the cache of `sort`, with four files as its scenes. The build takes a few minutes, and the race about 15 seconds.
+These commands build the tuner, and then tune the threads and the cache of `sort`, with four files as its scenes. The build takes about a minute, and the race about 15 seconds.
 
     stet release -o out/racetune
     mkdir -p tmp

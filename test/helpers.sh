@@ -23,10 +23,10 @@ reports() { grep -q -- "$1" err || fail "expected a line like: $1"; }
 # ran COUNT: checks how often a command was started, if it adds a line to `starts` each time.
 ran() { [ "$(wc -l < starts)" = "$1" ] || fail "expected $1 starts, but got $(wc -l < starts)"; }
 
-# ./save_pid "$PROGRAM" ARGUMENTS...: runs the tuner with its process id in tuner.pid, so that a trial
-# can signal it. A trial's $PPID won't do, since that's the process that tracks it. `exec` keeps the
-# shell's id, so the file is there before the tuner starts. This isn't a function, because `env` and
-# `timeout` have to run it.
+# ./save_pid "$PROGRAM" ARGUMENTS...: runs the tuner with its process id in tuner.pid, so that a
+# trial can signal it. A trial's $PPID won't do, since that's the process that tracks it. `exec`
+# keeps the shell's id, so the file is there before the tuner starts. This isn't a function, because
+# `env` and `timeout` have to run it.
 cat > save_pid <<'END'
 #!/bin/sh
 echo $$ > tuner.pid

@@ -20,7 +20,8 @@ tune_with_pause() {
 
   # `timeout` makes a process group that isn't an orphan, so that Linux doesn't drop SIGTSTP.
   timeout -k 5 40 ./save_pid "$PROGRAM" "$@" > out 2> err &
-  timeout 20 sh -c 'until grep -qs "^State:.T" "/proc/$(cat tuner.pid)/status"; do sleep 0.05; done' \
+  timeout 20 \
+    sh -c 'until grep -qs "^State:.T" "/proc/$(cat tuner.pid)/status"; do sleep 0.05; done' \
     || fail "the tuner wasn't suspended"
   sleep 2
   kill -CONT "$(cat tuner.pid)"
